@@ -1,0 +1,20 @@
+# Notes
+
+## Open questions
+- SPEC.md gives no way to correct a result or a withdrawal once it's committed, so there is none.
+  Should a referee be able to?
+- SPEC.md doesn't say what happens when a player withdraws before the opponent is known. Here the
+  withdrawal is recorded at once, and whoever reaches that match later gets a walkover.
+- "Before a page changes, its old contents go into the journal" is taken to be about the page in the
+  draw's file. A transaction's edits and savepoints stay in memory, and reach that file at commit.
+
+## Rules that must always hold
+1. Going back to a savepoint puts every page back as it stood at that mark, and keeps what I did
+   before the mark.
+2. Whenever the program is killed, even while it recovers, I get the last committed draw back whole.
+   Once it has said that a commit is done, that commit is never lost.
+3. No page of the draw's file changes until its old contents are safe in the journal.
+4. A result is accepted only when the stored draw shows that both players have reached that match.
+5. When a player withdraws, the opponent advances, and the player who withdrew never does.
+6. An edit that's refused changes nothing, and no edit overwrites a match that's been decided.
+7. A damaged draw is reported, and never shown or edited as if it were sound.
