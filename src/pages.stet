@@ -1,5 +1,6 @@
 // The pages of one transaction, in memory, with its nested savepoints. Nothing here touches a file,
 // or knows what a page holds.
+import bytes { Bytes }
 
 // On disk a page takes 4,096 bytes, of which the last four are its checksum.
 pub const page_capacity = 4092
@@ -11,6 +12,8 @@ pub const blank_page: Page = [0; page_capacity]
 // What it takes to get back to an earlier state: how many pages there were, and the old contents of
 // those that have changed since.
 pub data Undo { page_count: Size, originals: Map<Size, Page> = Map() }
+
+pub Undo is Bytes { is_saved = true }  // It's what the rollback journal holds.
 
 // Whether `undo` turns `later` back into `earlier`.
 pub spec fn undoes(undo: Undo, later: [Page], earlier: [Page]) -> Bool {
