@@ -159,3 +159,20 @@ pub fn Pages.roll_back_to(edit self, depth: Size) -> List<Size> {
   undo.apply(edit @current, @marks[depth].snapshot)
   undo.originals.keys().sorted()
 }
+
+// Forgets every savepoint, and returns what would undo the whole transaction.
+pub fn Pages.prepare_commit(edit self) -> Undo {
+  claim @current == old @current
+  claim undoes(result, @current, (old @marks)[0].snapshot)
+
+  @release_after(0)
+  @marks[0].undo
+}
+
+// Starts the next transaction from the pages as they stand.
+pub fn Pages.finish_commit(edit self) {
+  claim @current == old @current
+  claim @marks.size == 1 and @marks[0].snapshot == @current
+
+  @marks = [mark_at("", @current)]
+}

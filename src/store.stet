@@ -1,0 +1,128 @@
+// Keeps pages in a folder, and commits a transaction's changes to them all or not at all.
+//
+// A commit saves the old contents of the pages in the file `journal`, overwrites them in the file
+// `pages`, and removes the journal, which is the moment when it takes effect. Whoever finds a
+// journal puts those contents back. That can be repeated, so a crash during it does no harm.
+//
+// There are two locks. An editor holds the folder's for as long as it runs. The page file's is held
+// only to load or to commit, so others can read while a transaction is open.
+import io
+import ./journal
+import ./page_file { Damaged, page_size, read_pages, write_page }
+import ./pages { Page, Pages, Undo, undoes }
+
+// This is long enough for a queue of single commands, but not for a referee's open session.
+const editor_wait = 5s
+
+pub type Store { pub pages: Pages, folder: Path, editor_lock: io.Lock }
+
+// Another editor has the store open.
+pub data Busy {}
+
+// Makes an empty store, unless the folder has one already.
+pub fn create(folder: Path) {
+  io.make_folders(folder)
+  _ = io.open_to_write("{folder}/pages")
+}
+
+// Returns the pages as of the last commit, after recovering from a crash if there was one.
+pub fn read_committed(folder: Path) -> List<Page> {
+  claim before read_pages(_) { io.exists returned false or recover returned _ }
+
+  file = io.open("{folder}/pages")
+  file.lock(shared: true)
+
+  // A run that was killed may have added or removed the journal without syncing that. We're about
+  // to rely on whether it's there, so a power cut mustn't change that afterward.
+  io.sync(folder)
+  if not io.exists("{folder}/journal") { return read_pages(file) }
+
+  file.close()
+  writable = lock_to_write(folder)
+  recover(folder, writable)
+  read_pages(writable)
+}
+
+fn lock_to_write(folder: Path) -> io.File {
+  file = io.open_to_write("{folder}/pages", create: false)
+  file.lock()
+  file
+}
+
+fn recover(folder: Path, file: io.File) {
+  claim before io.remove(_, _) { restore returned _ }
+
+  // Others may have recovered, or even committed and crashed, while we waited for the lock.
+  io.sync(folder)
+  saved = io.read("{folder}/journal") catch io.Error { reason: :missing, .. } { return }
+
+  // The journal only gets its name once it's whole, so a crash can't explain a bad one.
+  undo = journal.decode(saved) else fail Damaged { problem: "the journal can't be read" }
+  restore(file, undo)
+  io.remove("{folder}/journal")
+}
+
+fn restore(file: io.File, undo: Undo) {
+  claim before write_page(_, number, page) { undo.originals.get(number) == page }
+  claim before write_page(_, _, _) { io.File.sync never called }
+  claim before io.File.resize(_, size) {
+    size == undo.page_count * page_size and io.File.sync never called
+  }
+
+  claim if succeeds { io.File.resize returned _ and io.File.sync returned _ }
+
+  // A commit never shrinks the file.
+  if file.size() / page_size < undo.page_count {
+    fail Damaged { problem: "the journal is for more pages than there are" }
+  }
+
+  for number, page in undo.originals { write_page(file, number, page) }
+  file.resize(undo.page_count * page_size)
+  file.sync()
+}
+
+// Opens the store for editing, and starts a transaction.
+pub fn Store.open(folder: Path) -> Store {
+  editor_lock = io.lock("{folder}/", editor_wait) catch io.Error { reason: :busy, .. } {
+    fail Busy {}
+  }
+
+  Store { pages: Pages(read_committed(folder)), folder, editor_lock }
+}
+
+// Makes the transaction durable, and starts the next. After a failure the store has to be opened
+// again, since only recovery can tell whether the commit took effect.
+pub fn Store.commit(edit self) {
+  // What goes into the journal leads back to the last commit.
+  claim before write_changes(_, undo, current) {
+    current == old @pages.current and undoes(undo, current, (old @pages.marks)[0].snapshot)
+  }
+
+  undo = @pages.prepare_commit()
+  if not undo.originals.is_empty() or undo.page_count < @pages.current.size {
+    write_changes(@folder, undo, @pages.current)
+  }
+
+  @pages.finish_commit()
+}
+
+fn write_changes(folder: Path, undo: Undo, current: [Page]) {
+  // A page is only overwritten once a saved journal can put it back, or cut it off.
+  claim before write_page(_, number, page) {
+    (any io.save(_, saved, durable) returned _ { durable and saved == journal.encode(undo) })
+      and (undo.originals.has(number) or number >= undo.page_count)
+      and page == current[number]
+  }
+
+  // The journal stays until the last page has been synced.
+  claim before write_page(_, _, _) { io.File.sync never called }
+  claim before io.remove(_, durable) { durable and io.File.sync returned _ }
+  claim if succeeds { io.remove returned _ }
+
+  file = lock_to_write(folder)
+  io.save("{folder}/journal", journal.encode(undo))
+  for number, _ in undo.originals { write_page(file, number, current[number]) }
+  for number in undo.page_count..current.size { write_page(file, number, current[number]) }
+  file.sync()
+  io.remove("{folder}/journal")
+}

@@ -1,0 +1,106 @@
+import system { FakeDisk }
+import ./pages { page_capacity }
+
+with Fs, Disk, FileInfo, FileControl = FakeDisk.new()
+
+fn filled(fills: [u8]) -> List<Page> { fills.map(byte => [byte; page_capacity]) }
+
+fn first_commit() {
+  create("draw")
+  var store = Store.open("draw")
+  for page in filled([1, 2, 3]) { store.pages.append(page) }
+  store.commit()
+}
+
+// Turns the pages 1 2 3 into 4 2 5 6, with savepoints on the way.
+fn second_commit() {
+  var store = Store.open("draw")
+  store.pages.write(0, [9; page_capacity])
+  store.pages.set_savepoint("kept")
+  store.pages.write(0, [4; page_capacity])
+  store.pages.write(2, [5; page_capacity])
+  store.pages.append([6; page_capacity])
+  store.pages.set_savepoint("undone")
+  store.pages.write(1, [9; page_capacity])
+  _ = store.pages.roll_back_to(2)
+  store.commit()
+}
+
+fn second_commit_succeeds() -> Bool {
+  second_commit() catch _ { return false }
+  true
+}
+
+// Leaves a journal, and a page file that's partly overwritten.
+fn leave_interrupted_commit() {
+  undo = Undo { page_count: 3, originals: Map.of_pairs([(0, [1; page_capacity])]) }
+  io.save("draw/journal", journal.encode(undo))
+  file = io.open_to_write("draw/pages")
+  write_page(file, 0, [4; page_capacity])
+  file.add("half a page")
+}
+
+test "a commit is read back, and leaves no journal" {
+  first_commit()
+  second_commit()
+  expect read_committed("draw") == filled([4, 2, 5, 6])
+  expect io.list_names("draw") == ["pages"]
+}
+
+test "a reader doesn't see an open transaction, and a second editor is kept out" {
+  first_commit()
+  var store = Store.open("draw")
+  store.pages.write(0, [9; page_capacity])
+  expect read_committed("draw") == filled([1, 2, 3])
+  expect Store.open("draw") fails Busy {}
+  store.commit()
+  expect read_committed("draw") == filled([9, 2, 3])
+}
+
+test "a crash at any step of a commit, and again of its recovery, leaves one whole version" {
+  set_time_limit(120s)
+  first_commit()
+  Disk.garbles_torn_writes = true
+
+  steps = each(0..=16)
+  Disk.power_loss_after = steps
+  is_acknowledged = second_commit_succeeds()
+  if steps == 16 { expect is_acknowledged }  // So no step was left out.
+  Disk.restart(each(0..4))
+
+  recovery_steps = each(0..=10)
+  Disk.power_loss_after = recovery_steps
+  seen: List<Page>? = read_committed("draw") catch _ { none }
+  if recovery_steps == 10 { expect seen is not none }
+  Disk.restart(each(0..3))
+
+  found = read_committed("draw")
+  expect found == filled([4, 2, 5, 6]) or (not is_acknowledged and found == filled([1, 2, 3]))
+  expect seen is none or seen == found
+  expect not Fs.files.has("draw/journal")
+}
+
+test "recovery puts back a page that was overwritten" {
+  first_commit()
+  before = copy Fs.files["draw/pages"]
+  leave_interrupted_commit()
+  expect read_committed("draw") == filled([1, 2, 3])
+  expect Fs.files["draw/pages"] == before
+}
+
+test "a damaged journal is reported, and kept" {
+  first_commit()
+  leave_interrupted_commit()
+  Fs.files["draw/journal"][100] ^= 1
+  expect read_committed("draw") fails Damaged { problem: "the journal can't be read" }
+  expect Fs.files.has("draw/journal")
+}
+
+test "a journal isn't applied to a page file that has lost pages" {
+  first_commit()
+  leave_interrupted_commit()
+  io.open_to_write("draw/pages").resize(page_size)
+  expect read_committed("draw") fails Damaged {
+    problem: "the journal is for more pages than there are",
+  }
+}
