@@ -1,0 +1,147 @@
+// How a draw sheet is laid out in pages.
+//
+// Page 0 is the header. After it come the places, and then the texts: the name on each line of the
+// draw, followed by the scores. A text ends with a line feed, and may run on into the next page.
+//
+// Places are numbered as in a binary heap. Match m is between places 2m and 2m + 1, and its winner
+// goes in place m. So place 1 is the champion's, and line i of the draw is place line_count + i.
+import ./page_file { Damaged }
+import ./pages { Page, Pages, blank_page, page_capacity, same_marks }
+
+const signature = "tennis draw 1\n"
+const line_count_at = 16
+const place_size = 16
+const places_per_page = page_capacity / place_size
+
+// A player is known by their line of the draw, counting from 0.
+pub type Player = u32
+
+pub type LineCount = Int where 2 <= it <= 1 << 32
+
+// How a player came to a place.
+pub type Arrival = drawn | win | walkover | bye
+
+// `score_at` is the position of the score's text. It's 0, where the first name is, for no score.
+pub data Entry { player: Player, arrival: Arrival, score_at: u64 = 0 }
+
+pub type Place = open | bye | playing(Entry) | withdrawn(Entry)
+
+fn page_of(at: Size) -> Size { 1 + at / places_per_page }
+
+fn offset_of(at: Size) -> Size { at % places_per_page * place_size }
+
+pub fn first_text_page(line_count: LineCount) -> Size { page_of(2 * line_count - 1) + 1 }
+
+// A place is two 64-bit words. The first has its state in two bits, the arrival in the next two and
+// the player above them. The second is the score's position.
+fn encode_place(place: Place) -> (u64, u64) {
+  claim decode_place(result.0, result.1) == place
+
+  match place {
+    :open => (0, 0)
+    :bye => (1, 0)
+    :playing(entry) => (2 + entry_bits(entry), entry.score_at)
+    :withdrawn(entry) => (3 + entry_bits(entry), entry.score_at)
+  }
+}
+
+fn entry_bits(entry: Entry) -> u64 { u64(entry.player) * 16 + u64(Int(entry.arrival)) * 4 }
+
+fn decode_place(bits: u64, score_at: u64) -> Place {
+  entry = Entry { player: u32.wrap(bits / 16), arrival: Arrival.all[Int(bits / 4 % 4)], score_at }
+  match bits % 4 {
+    0 => :open
+    1 => :bye
+    2 => :playing(entry)
+    else => :withdrawn(entry)
+  }
+}
+
+pub fn place(pages: [Page], at: Size) -> Place {
+  require page_of(at) < pages.size
+
+  page = pages[page_of(at)]
+  decode_place(page.load_le64(offset_of(at)), page.load_le64(offset_of(at) + 8))
+}
+
+pub fn set_place(edit pages: Pages, line_count: LineCount, at: Size, value: Place) {
+  require at < 2 * line_count, first_text_page(line_count) <= pages.current.size
+  claim pages.current.size == old pages.current.size and same_marks(pages, old pages)
+  claim place(pages.current, at) == value
+  claim every other in 0..2 * line_count {
+    other == at or place(pages.current, other) == place(old pages.current, other)
+  }
+
+  var page = copy pages.current[page_of(at)]
+  (bits, score_at) = encode_place(value)
+  page.store_le64(offset_of(at), bits)
+  page.store_le64(offset_of(at) + 8, score_at)
+  pages.write(page_of(at), page)
+}
+
+// Adds the header, open places and an empty page of text to pages that have nothing yet.
+pub fn lay_out(edit pages: Pages, line_count: LineCount) {
+  require pages.current.is_empty()
+
+  var header = blank_page
+  header[..signature.size].copy_from(signature)
+  header.store_le64(line_count_at, u64(line_count))
+  pages.append(header)
+  for _ in 1..=first_text_page(line_count) { pages.append(blank_page) }
+}
+
+// Checks the header, and that the pages it calls for are there.
+pub fn read_line_count(pages: [Page]) -> LineCount {
+  require not pages.is_empty()
+  claim if succeeds { first_text_page(result) < pages.size }
+
+  header = pages[0]
+  if not header.starts_with(signature) { fail Damaged { problem: "it has no draw's header" } }
+  stated = header.load_le64(line_count_at)
+  if stated < 2 or stated > 1 << 32 or not stated.is_power_of_two() {
+    fail Damaged { problem: "its header gives it {stated} lines" }
+  }
+
+  line_count = LineCount(Int(stated))
+  if pages.size <= first_text_page(line_count) { fail Damaged { problem: "pages are missing" } }
+  line_count
+}
+
+// Adds a text that has no control characters, and returns its position.
+pub fn add_text(edit pages: Pages, line_count: LineCount, text: Str) -> Size {
+  require first_text_page(line_count) < pages.current.size
+  claim pages.current.size >= old pages.current.size and same_marks(pages, old pages)
+  claim every at in 0..2 * line_count { place(pages.current, at) == place(old pages.current, at) }
+
+  last = pages.current.size - 1
+  var page = copy pages.current[last]
+  used = page.find_or_end(0)
+  line = concat([text, "\n"])
+  fitting = min(line.size, page_capacity - used)
+  if fitting > 0 {
+    page[used..used + fitting].copy_from(line[..fitting])
+    pages.write(last, page)
+  }
+
+  for piece in line[fitting..].chunks(page_capacity) {
+    page = blank_page
+    page[..piece.size].copy_from(piece)
+    pages.append(page)
+  }
+
+  (last - first_text_page(line_count)) * page_capacity + used
+}
+
+// Returns none if there's no whole text at that position.
+pub fn text_at(pages: [Page], line_count: LineCount, position: u64) -> Text? {
+  first = first_text_page(line_count) + Int(position / page_capacity)
+  var text = List<u8>(), from = Int(position % page_capacity)
+  for number in first..pages.size {
+    (piece, rest) = pages[number][from..].cut('\n')
+    text.extend(piece)
+    if rest is not none { return text.into_text() }
+    from = 0
+  }
+
+  none
+}
