@@ -1,0 +1,32 @@
+test "a list gives each line a name or a bye" {
+  roster = parse("\u{feff} Ann Lee \r\nBYE\n\nZoé\nCy")
+  expect roster.names == ["Ann Lee", "", "Zoé", "Cy"]
+  expect roster.find("ann lee") == 0 and roster.find("ZOE\u{301}") == 2
+  expect roster.find("Ann") is none and roster.find("") is none and roster.find("bye") is none
+}
+
+test "a list that can't be a draw is refused" {
+  expect parse(each("", "Ann")) fails InvalidRoster { problem: "a draw needs at least two players" }
+  expect parse("Ann\nBo\nCy") fails InvalidRoster {
+    problem: "a draw has 2, 4, 8, 16 … lines, not 3: fill it with lines that say bye",
+  }
+
+  expect parse("Ann\nBo\nbye\nbye") fails InvalidRoster {
+    problem: "lines 3 and 4 put a bye against a bye",
+  }
+
+  expect parse("Ann\nANN") fails InvalidRoster { problem: "ANN is in the draw twice" }
+  expect parse(each("Ann\nB\u{0}o", "Ann\n\u{1b}[2JBo")) fails InvalidRoster {
+    problem: "line 2 has a control character",
+  }
+}
+
+test "a roster that fills several pages reads back" {
+  roster = parse(
+    List.filled_by(1024, line => if line % 8 == 0 { "bye" } else { "Player {line}" }).join("\n")
+  )
+  var pages = Pages([])
+  roster.write(edit pages)
+  expect read(pages.current) == roster
+  expect read(pages.current[..pages.current.size - 1]) fails Damaged { .. }
+}
