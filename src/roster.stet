@@ -17,6 +17,8 @@ pub data InvalidRoster { problem: Text }
 pub fn is_printable(text: Str) -> Bool { text.chars.all(char => not char.is_unsafe_to_print()) }
 
 fn Roster.of(take names: List<Text>) -> Roster {
+  claim if succeeds { result.line_count == old names.size }
+
   if names.size < 2 {
     fail InvalidRoster { problem: "a draw needs at least two players" }
   }
@@ -73,6 +75,7 @@ pub fn Roster.write(self, edit pages: Pages) {
 
 pub fn read(pages: [Page]) -> Roster {
   require not pages.is_empty()
+  claim if succeeds { sheet.first_text_page(result.line_count) < pages.size }
 
   line_count = sheet.read_line_count(pages)
   var names = List<Text>(), position = u64(0)

@@ -26,6 +26,17 @@ pub data Entry { player: Player, arrival: Arrival, score_at: u64 = 0 }
 
 pub type Place = open | bye | playing(Entry) | withdrawn(Entry)
 
+pub fn Place.entry(self) -> Entry? {
+  match self {
+    :open | :bye => none
+    :playing(entry) | :withdrawn(entry) => entry
+  }
+}
+
+pub fn Place.has_playing(self, player: Player) -> Bool {
+  self is :playing(entry) and entry.player == player
+}
+
 fn page_of(at: Size) -> Size { 1 + at / places_per_page }
 
 fn offset_of(at: Size) -> Size { at % places_per_page * place_size }

@@ -1,0 +1,29 @@
+fn new_draw(list: Str) -> Pages {
+  var pages = Pages([])
+  create(edit pages, rosters.parse(list))
+  pages
+}
+
+test "a new draw is sound, and a player with a bye is in the second round" {
+  pages = new_draw("Ann\nbye\nbye\nBo\nCy\nDi\nEd\nFlo")
+  expect load(pages.current).line_count == 8
+  expect place(pages.current, 4) == :playing(Entry { player: 0, arrival: :bye })
+  expect place(pages.current, 5) == :playing(Entry { player: 3, arrival: :bye })
+  expect place(pages.current, each(1, 2, 3, 6, 7)) == :open
+}
+
+test "a sheet that the rules couldn't have made is reported" {
+  var pages = new_draw("Ann\nBo\nCy\nbye")
+  (at, value) = each(
+    (1, Place.playing(Entry { player: 2, arrival: :win })),       // Cy has no opponent yet.
+    (2, Place.playing(Entry { player: 2, arrival: :win })),       // That isn't Cy's match.
+    (2, Place.playing(Entry { player: 0, arrival: :walkover })),  // Bo hasn't withdrawn.
+    (2, Place.bye),
+    (3, Place.open),                                             // Cy has a bye.
+    (4, Place.withdrawn(Entry { player: 0, arrival: :drawn })),  // Bo is owed a walkover.
+    (4, Place.playing(Entry { player: 99, arrival: :drawn })),
+    (5, Place.open),
+  )
+  set_place(edit pages, 4, at, value)
+  expect load(pages.current) fails Damaged { .. }
+}

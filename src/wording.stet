@@ -1,0 +1,49 @@
+// Describes a sound draw in a referee's words.
+import ./pages { Page }
+import ./roster { Roster }
+import ./sheet { Place, place }
+
+table round_name(matches_in_round: Size) -> Text {
+  1    => "final"
+  2    => "semifinals"
+  4    => "quarterfinals"
+  else => "round of {2 * matches_in_round}"
+}
+
+fn label(roster: Roster, occupant: Place) -> Text {
+  match occupant {
+    :open => "?"
+    :bye => "bye"
+    :playing(entry) => roster.names[entry.player]
+    :withdrawn(entry) => "{roster.names[entry.player]} (withdrawn)"
+  }
+}
+
+pub fn describe_match(pages: [Page], roster: Roster, match_at: Size) -> Text {
+  (top, bottom) = (place(pages, 2 * match_at), place(pages, 2 * match_at + 1))
+  winner =
+    place(pages, match_at).entry() else return "{label(roster, top)} v {label(roster, bottom)}"
+  name = roster.names[winner.player]
+  opponent = label(roster, if top.has_playing(winner.player) { bottom } else { top })
+  match winner.arrival {
+    :drawn => panic("in a sound draw, nobody is drawn into a later round")
+    :bye => "{name} has a bye"
+    :walkover => "{name} has a walkover against {opponent}"
+    :win => "{name} beat {opponent}"
+  }
+}
+
+// Lists every match, a round at a time, from the top of the draw to the bottom.
+pub fn describe_draw(pages: [Page], roster: Roster) -> Text {
+  var text = "", matches_in_round = roster.line_count / 2
+  while matches_in_round > 0 {
+    text.add("{round_name(matches_in_round)}:\n")
+    for match_at in matches_in_round..2 * matches_in_round {
+      text.add("  {describe_match(pages, roster, match_at)}\n")
+    }
+
+    matches_in_round /= 2
+  }
+
+  text + "champion: {label(roster, place(pages, 1))}"
+}
