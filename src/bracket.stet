@@ -1,7 +1,7 @@
 // The rules of the draw. They read and write the sheet in a transaction's pages, and keep no state
 // of their own, so going back to a savepoint undoes all that they did.
 import ./page_file { Damaged }
-import ./pages { Page, Pages }
+import ./pages { Page, Pages, same_marks }
 import ./roster as rosters { Roster }
 import ./sheet { Arrival, Entry, LineCount, Place, Player, first_text_page, place, set_place }
 
@@ -67,6 +67,7 @@ pub fn load(pages: [Page]) -> Roster {
 
   roster = rosters.read(pages)
   check_lines(pages, roster)
+  check_scores(pages, roster.line_count)
   for match_at in 1..roster.line_count {
     if not is_sound_at(pages, match_at) {
       fail Damaged { problem: "a match doesn't follow from the round before it" }
@@ -89,4 +90,93 @@ fn check_lines(pages: [Page], roster: Roster) {
       fail Damaged { problem: "line {line + 1} doesn't match its name" }
     }
   }
+}
+
+fn check_scores(pages: [Page], line_count: LineCount) {
+  for match_at in 1..line_count {
+    entry = place(pages, match_at).entry() else continue
+    if entry.score_at == 0 { continue }
+    if not (sheet.text_at(pages, line_count, entry.score_at) is some(score)
+        and rosters.is_printable(score)) {
+      fail Damaged { problem: "a score can't be read" }
+    }
+  }
+}
+
+// The only match in which two different players can meet.
+pub fn meeting_match(line_count: LineCount, first: Player, second: Player) -> Size {
+  require first < line_count, second < line_count
+  claim 1 <= result < line_count
+
+  var (one, other) = ((line_count + first) / 2, (line_count + second) / 2)
+  while one != other and one > 1 { (one, other) = (one / 2, other / 2) }
+  one
+}
+
+// The furthest place that a player has come to.
+pub fn furthest_place(pages: [Page], line_count: LineCount, player: Player) -> Size {
+  require player < line_count
+  claim 1 <= result < 2 * line_count
+
+  var at = line_count + player
+  while at > 1 and place(pages, at / 2).entry()?.player == player { at /= 2 }
+  at
+}
+
+spec fn is_in_match(pages: [Page], match_at: Size, player: Player) -> Bool {
+  any at in 2 * match_at..2 * match_at + 2 {
+    place(pages, at) is :playing(entry) and entry.player == player
+  }
+}
+
+// Whether the sheet shows two players in a match that hasn't been decided.
+spec fn is_ready(pages: [Page], match_at: Size, first: Player, second: Player) -> Bool {
+  first != second
+    and is_in_match(pages, match_at, first)
+    and is_in_match(pages, match_at, second)
+    and place(pages, match_at) is :open
+}
+
+spec fn has_advanced(pages: [Page], match_at: Size, player: Player, arrival: Arrival) -> Bool {
+  place(pages, match_at) is :playing(entry) and entry.player == player and entry.arrival == arrival
+}
+
+// Enters the result of the match between two players. Returns false if they have none to play.
+pub fn record_result(
+  edit pages: Pages,
+  line_count: LineCount,
+  winner: Player,
+  loser: Player,
+  score: Str,
+) -> Bool {
+  require winner < line_count, loser < line_count, first_text_page(line_count) < pages.current.size
+  spec before = old pages.current
+  spec meeting = meeting_match(line_count, winner, loser)
+  claim result == is_ready(before, meeting, winner, loser)
+  claim if result {
+    has_advanced(pages.current, meeting, winner, :win)
+  } else {
+    pages.current == before
+  }
+
+  claim every at in 1..2 * line_count {
+    place(before, at) is :open or place(pages.current, at) == place(before, at)
+  }
+
+  claim same_marks(pages, old pages)
+
+  match_at = meeting_match(line_count, winner, loser)
+  (top, bottom) = (place(pages.current, 2 * match_at), place(pages.current, 2 * match_at + 1))
+  have_met = (top.has_playing(winner) and bottom.has_playing(loser))
+    or (top.has_playing(loser) and bottom.has_playing(winner))
+  if winner == loser or not have_met or place(pages.current, match_at) is not :open { return false }
+
+  score_at = if score.is_empty() { 0 } else { sheet.add_text(edit pages, line_count, score) }
+  set_place(edit pages, line_count, match_at, :playing(Entry {
+    player: winner,
+    arrival: :win,
+    score_at: u64(score_at),
+  }))
+
+  true
 }

@@ -27,3 +27,9 @@ test "a sheet that the rules couldn't have made is reported" {
   set_place(edit pages, 4, at, value)
   expect load(pages.current) fails Damaged { .. }
 }
+
+test "a score that isn't among the texts is reported" {
+  var pages = new_draw("Ann\nBo")
+  set_place(edit pages, 2, 1, :playing(Entry { player: 0, arrival: :win, score_at: 100 }))
+  expect load(pages.current) fails Damaged { problem: "a score can't be read" }
+}

@@ -1,7 +1,8 @@
 // A draw in its folder: the rules and the store put together.
 import io
 import ./bracket
-import ./roster { Roster }
+import ./roster as rosters { Roster }
+import ./sheet { Player }
 import ./store { Store }
 import ./wording
 
@@ -9,6 +10,9 @@ import ./wording
 pub data Refused { reason: Text }
 
 pub data NoDraw {}
+
+// A draw that's open for editing, in a transaction.
+pub type Draw { pub readonly roster: Roster, pub store: Store }
 
 pub fn create(folder: Path, roster: Roster) {
   store.create(folder)
@@ -24,4 +28,41 @@ pub fn describe_committed(folder: Path) -> Text {
   pages = store.read_committed(folder) catch io.Error { reason: :missing, .. } { fail NoDraw {} }
   if pages.is_empty() { fail NoDraw {} }
   wording.describe_draw(pages, bracket.load(pages))
+}
+
+pub fn Draw.open(folder: Path) -> Draw {
+  opened = Store.open(folder) catch io.Error { reason: :missing, .. } { fail NoDraw {} }
+  if opened.pages.current.is_empty() { fail NoDraw {} }
+  Draw { roster: bracket.load(opened.pages.current), store: opened }
+}
+
+fn Draw.player(self, name: Str) -> Player {
+  @roster.find(name) else fail Refused { reason: "nobody in the draw is named {name}" }
+}
+
+fn Draw.standing(self, player: Player) -> Text {
+  wording.describe_player(@store.pages.current, @roster, player)
+}
+
+// Enters a result, and says what came of it.
+pub fn Draw.enter_result(edit self, winner_name: Str, loser_name: Str, score: Str) -> Text {
+  claim if fails { @store.pages.current == old @store.pages.current }
+
+  (winner, loser) = (@player(winner_name), @player(loser_name))
+  if winner == loser {
+    fail Refused { reason: "a match takes two different players" }
+  }
+
+  if not rosters.is_printable(score) {
+    fail Refused { reason: "the score has a control character" }
+  }
+
+  if not bracket.record_result(edit @store.pages, @roster.line_count, winner, loser, score) {
+    fail Refused {
+      reason: "they have no match to play: {@standing(winner)}, and {@standing(loser)}",
+    }
+  }
+
+  match_at = bracket.meeting_match(@roster.line_count, winner, loser)
+  "{wording.describe_match(@store.pages.current, @roster, match_at)}\n{@standing(winner)}"
 }

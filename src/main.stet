@@ -2,10 +2,10 @@
 import cli
 import io
 import system
-import ./draw { NoDraw, Refused }
+import ./draw { Draw, NoDraw, Refused }
 import ./page_file { Damaged }
 import ./roster { InvalidRoster }
-import ./store { Busy }
+import ./store { Busy, Store }
 
 // Keeps a tennis draw in FOLDER, safe from crashes.
 data Options { folder: cli.File, command: Command }
@@ -13,10 +13,21 @@ data Options { folder: cli.File, command: Command }
 Options is cli.Cli { folder as "FOLDER", command as "COMMAND" }
 
 type Command =
-  | new   // make a draw from standard input, which has a name or "bye" for each line
+  | new  // make a draw from standard input, which has a name or "bye" for each line
   | show  // print the draw as it was last committed
+  | result(winner: Text, loser: Text, score: List<Text>)  // enter a result, and commit it
 
 fn print(text: Str) { io.write_stdout("{text}\n") }
+
+// Makes one edit in a transaction of its own, and reports it once it's safe.
+fn edit_once(folder: Path, change: fn(edit Draw) -> Text fails Refused) {
+  claim before print(_) { Store.commit returned _ }
+
+  var opened = Draw.open(folder)
+  outcome = change(edit opened)
+  opened.store.commit()
+  print(outcome)
+}
 
 fn run(folder: Path, command: Command) {
   match command {
@@ -27,6 +38,8 @@ fn run(folder: Path, command: Command) {
       print("made a draw of {entrants.line_count} lines")
     }
     :show => print(draw.describe_committed(folder))
+    :result(winner, loser, score) =>
+      edit_once(folder, (edit opened) => opened.enter_result(winner, loser, score.join(" ")))
   }
 }
 

@@ -67,3 +67,49 @@ test "a damaged draw isn't shown" with scenarios {
 test "whatever fails, a draw is made whole or not at all" with scenarios {
   with_machine(() => check_all_or_nothing("cup new", input: entrants, reads: ["cup show"]))
 }
+
+test "results carry a player to the title" with scenarios {
+  with_draw(() => {
+    expect run_command("cup result cy BO 6-4 '7-6(5)'")
+      == printed("Cy beat Bo 6-4 7-6(5)\nCy is in the semifinals")
+    for result in ["Di Ed", "'Flo Ray' Gus", "Cy Ann", "'Flo Ray' Di"] {
+      expect run_command("cup result {result}").exit_code == 0
+    }
+
+    expect run_command("cup result 'Flo Ray' Cy")
+      == printed("Flo Ray beat Cy\nFlo Ray is the champion")
+    expect run_command("cup show").stdout.contains("  Cy beat Bo 6-4 7-6(5)\n")
+    expect run_command("cup show").stdout.ends_with("champion: Flo Ray\n")
+  })
+}
+
+test "a result is refused unless both players are in that match" with scenarios {
+  with_draw(() => {
+    expect run_command("cup result Di Ed").exit_code == 0
+    before = stored_pages()
+    (result, reason) = each(
+      (
+        "Ann Bo",
+        "they have no match to play: Ann is in the semifinals, and Bo is in the quarterfinals",
+      ),
+      (
+        "Ann Di",
+        "they have no match to play: Ann is in the semifinals, and Di is in the semifinals",
+      ),
+      (
+        "Ed Di",
+        "they have no match to play: Ed lost in the quarterfinals, and Di is in the semifinals",
+      ),
+      ("Bo bo", "a match takes two different players"),
+      ("Ann bye", "nobody in the draw is named bye"),
+      ("Bo Cy '6-4\n6-3'", "the score has a control character"),
+    )
+    expect run_command("cup result {result}") == failed(1, reason)
+    expect stored_pages() == before
+    expect run_command("plate result Ann Bo") == failed(2, "there's no draw in that folder")
+  })
+}
+
+test "whatever fails, a result and its score are stored together or not at all" with scenarios {
+  with_draw(() => check_all_or_nothing("cup result Bo Cy 6-4 6-3", reads: ["cup show"]))
+}

@@ -1,7 +1,8 @@
 // Describes a sound draw in a referee's words.
+import ./bracket
 import ./pages { Page }
 import ./roster { Roster }
-import ./sheet { Place, place }
+import ./sheet { Entry, Place, Player, place }
 
 table round_name(matches_in_round: Size) -> Text {
   1    => "final"
@@ -29,7 +30,28 @@ pub fn describe_match(pages: [Page], roster: Roster, match_at: Size) -> Text {
     :drawn => panic("in a sound draw, nobody is drawn into a later round")
     :bye => "{name} has a bye"
     :walkover => "{name} has a walkover against {opponent}"
-    :win => "{name} beat {opponent}"
+    :win => "{name} beat {opponent}{score_suffix(pages, roster, winner)}"
+  }
+}
+
+fn score_suffix(pages: [Page], roster: Roster, winner: Entry) -> Text {
+  if winner.score_at == 0 { return "" }
+  score = sheet.text_at(pages, roster.line_count, winner.score_at)
+    else panic("scores are checked as a draw is loaded")
+  " {score}"
+}
+
+// Says how far a player has come, as in "Ann lost in the semifinals".
+pub fn describe_player(pages: [Page], roster: Roster, player: Player) -> Text {
+  name = roster.names[player]
+  at = bracket.furthest_place(pages, roster.line_count, player)
+  if at == 1 { return "{name} is the champion" }
+  round = round_name(1 << ((at / 2).bit_width() - 1))
+  if place(pages, at) is :withdrawn(_) { return "{name} withdrew in the {round}" }
+  if place(pages, at / 2) is :open {
+    "{name} is in the {round}"
+  } else {
+    "{name} lost in the {round}"
   }
 }
 
