@@ -141,6 +141,64 @@ spec fn has_advanced(pages: [Page], match_at: Size, player: Player, arrival: Arr
   place(pages, match_at) is :playing(entry) and entry.player == player and entry.arrival == arrival
 }
 
+// Whether every place that was taken is still as it was, apart from the one at `but`.
+spec fn keeps_taken_places(
+  before: [Page],
+  after: [Page],
+  line_count: LineCount,
+  but: Size?,
+) -> Bool {
+  every at in 1..2 * line_count {
+    at == but or place(before, at) is :open or place(after, at) == place(before, at)
+  }
+}
+
+// Whether this winner follows from the round before, and every other match is sound.
+spec fn only_awaits(pages: [Page], line_count: LineCount, match_at: Size, winner: Entry) -> Bool {
+  follows(place(pages, 2 * match_at), place(pages, 2 * match_at + 1), :playing(winner))
+    and every other in 1..line_count { other == match_at or is_sound_at(pages, other) }
+}
+
+fn opponent_place(at: Size) -> Size {
+  if at % 2 == 0 { at + 1 } else { at - 1 }
+}
+
+// Puts the winner of an open match in its place. If the next opponent has already withdrawn, the
+// winner goes on by a walkover, as often as that happens.
+fn advance(edit pages: Pages, line_count: LineCount, match_at: Size, winner: Entry) {
+  require 1 <= match_at < line_count, first_text_page(line_count) < pages.current.size
+  proved require place(pages.current, match_at) is :open
+  spec before = old pages.current
+  spec was_due = only_awaits(before, line_count, match_at, winner)
+  claim place(pages.current, match_at) == :playing(winner)
+  claim keeps_taken_places(before, pages.current, line_count, but: none)
+  claim pages.current.size == before.size and same_marks(pages, old pages)
+  claim if was_due { is_sound(pages.current, line_count) }
+
+  var at = match_at, entry = winner
+  loop {
+    invariant 1 <= at <= match_at
+      and pages.current.size == before.size
+      and same_marks(pages, old pages)
+    invariant place(pages.current, at) is :open
+    invariant if at == match_at {
+      entry == winner
+    } else {
+      place(pages.current, match_at) == :playing(winner)
+    }
+
+    invariant entry.player == winner.player
+    invariant keeps_taken_places(before, pages.current, line_count, but: none)
+    invariant if was_due { only_awaits(pages.current, line_count, at, entry) }
+
+    set_place(edit pages, line_count, at, :playing(entry))
+    if at == 1 or place(pages.current, at / 2) is not :open { return }
+    if place(pages.current, opponent_place(at)) is not :withdrawn(_) { return }
+    at /= 2
+    entry = Entry { player: winner.player, arrival: :walkover }
+  }
+}
+
 // Enters the result of the match between two players. Returns false if they have none to play.
 pub fn record_result(
   edit pages: Pages,
@@ -159,10 +217,8 @@ pub fn record_result(
     pages.current == before
   }
 
-  claim every at in 1..2 * line_count {
-    place(before, at) is :open or place(pages.current, at) == place(before, at)
-  }
-
+  claim keeps_taken_places(before, pages.current, line_count, but: none)
+  claim if is_sound(before, line_count) { is_sound(pages.current, line_count) }
   claim same_marks(pages, old pages)
 
   match_at = meeting_match(line_count, winner, loser)
@@ -172,11 +228,40 @@ pub fn record_result(
   if winner == loser or not have_met or place(pages.current, match_at) is not :open { return false }
 
   score_at = if score.is_empty() { 0 } else { sheet.add_text(edit pages, line_count, score) }
-  set_place(edit pages, line_count, match_at, :playing(Entry {
-    player: winner,
-    arrival: :win,
-    score_at: u64(score_at),
-  }))
+  entry = Entry { player: winner, arrival: :win, score_at: u64(score_at) }
+  advance(edit pages, line_count, match_at, entry)
+  true
+}
+
+// Withdraws a player. The opponent advances now, or else on reaching that match. Returns false if
+// the player has no match left to play.
+pub fn withdraw(edit pages: Pages, line_count: LineCount, player: Player) -> Bool {
+  require player < line_count, first_text_page(line_count) < pages.current.size
+  spec before = old pages.current
+  spec own = furthest_place(before, line_count, player)
+  claim result
+    == (own > 1 and place(before, own) is :playing(_) and place(before, own / 2) is :open)
+  claim if result {
+    place(pages.current, own) is :withdrawn(entry) and place(before, own) == :playing(entry)
+  } else {
+    pages.current == before
+  }
+
+  claim if result and place(before, opponent_place(own)) is :playing(opponent) {
+    has_advanced(pages.current, own / 2, opponent.player, :walkover)
+  }
+
+  claim keeps_taken_places(before, pages.current, line_count, but: own)
+  claim if is_sound(before, line_count) { is_sound(pages.current, line_count) }
+  claim same_marks(pages, old pages)
+
+  at = furthest_place(pages.current, line_count, player)
+  if at == 1 or place(pages.current, at / 2) is not :open { return false }
+  :playing(entry) = place(pages.current, at) else return false
+  set_place(edit pages, line_count, at, :withdrawn(entry))
+  if place(pages.current, opponent_place(at)) is :playing(opponent) {
+    advance(edit pages, line_count, at / 2, Entry { player: opponent.player, arrival: :walkover })
+  }
 
   true
 }

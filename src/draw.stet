@@ -64,5 +64,18 @@ pub fn Draw.enter_result(edit self, winner_name: Str, loser_name: Str, score: St
   }
 
   match_at = bracket.meeting_match(@roster.line_count, winner, loser)
-  "{wording.describe_match(@store.pages.current, @roster, match_at)}\n{@standing(winner)}"
+  wording.describe_outcome(@store.pages.current, @roster, match_at)
+}
+
+// Withdraws a player, and says what came of it.
+pub fn Draw.withdraw(edit self, name: Str) -> Text {
+  claim if fails { @store.pages.current == old @store.pages.current }
+
+  player = @player(name)
+  if not bracket.withdraw(edit @store.pages, @roster.line_count, player) {
+    fail Refused { reason: "there's no match to withdraw from: {@standing(player)}" }
+  }
+
+  at = bracket.furthest_place(@store.pages.current, @roster.line_count, player)
+  wording.describe_outcome(@store.pages.current, @roster, at / 2)
 }

@@ -16,6 +16,7 @@ type Command =
   | new  // make a draw from standard input, which has a name or "bye" for each line
   | show  // print the draw as it was last committed
   | result(winner: Text, loser: Text, score: List<Text>)  // enter a result, and commit it
+  | withdraw(player: Text)  // withdraw a player, and commit that
 
 fn print(text: Str) { io.write_stdout("{text}\n") }
 
@@ -40,6 +41,7 @@ fn run(folder: Path, command: Command) {
     :show => print(draw.describe_committed(folder))
     :result(winner, loser, score) =>
       edit_once(folder, (edit opened) => opened.enter_result(winner, loser, score.join(" ")))
+    :withdraw(player) => edit_once(folder, (edit opened) => opened.withdraw(player))
   }
 }
 

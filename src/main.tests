@@ -113,3 +113,38 @@ test "a result is refused unless both players are in that match" with scenarios 
 test "whatever fails, a result and its score are stored together or not at all" with scenarios {
   with_draw(() => check_all_or_nothing("cup result Bo Cy 6-4 6-3", reads: ["cup show"]))
 }
+
+test "a withdrawal advances the opponent" with scenarios {
+  with_draw(() => {
+    expect run_command("cup withdraw Bo")
+      == printed("Cy has a walkover against Bo (withdrawn)\nCy is in the semifinals")
+    expect run_command("cup withdraw Bo")
+      == failed(1, "there's no match to withdraw from: Bo withdrew in the quarterfinals")
+    expect run_command("cup result Bo Cy").exit_code == 1
+  })
+}
+
+test "walkovers wait for an opponent who isn't known yet" with scenarios {
+  with_draw(() => {
+    for edit_made in ["result Bo Cy", "result Ann Bo", "result Di Ed", "withdraw Di"] {
+      expect run_command("cup {edit_made}").exit_code == 0
+    }
+
+    expect run_command("cup withdraw Ann") == printed("Ann (withdrawn) v ?")
+    expect run_command("cup result Gus 'Flo Ray'") == printed("""
+      Gus beat Flo Ray
+      Gus has a walkover against Di (withdrawn)
+      Gus has a walkover against Ann (withdrawn)
+      Gus is the champion
+      """)
+    expect run_command("cup withdraw Gus")
+      == failed(1, "there's no match to withdraw from: Gus is the champion")
+    expect run_command("cup withdraw Cy")
+      == failed(1, "there's no match to withdraw from: Cy lost in the quarterfinals")
+  })
+}
+
+test "whatever fails, a withdrawal and its walkover are stored together or not at all"
+    with scenarios {
+  with_draw(() => check_all_or_nothing("cup withdraw Bo", reads: ["cup show"]))
+}

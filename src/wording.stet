@@ -20,7 +20,7 @@ fn label(roster: Roster, occupant: Place) -> Text {
   }
 }
 
-pub fn describe_match(pages: [Page], roster: Roster, match_at: Size) -> Text {
+fn describe_match(pages: [Page], roster: Roster, match_at: Size) -> Text {
   (top, bottom) = (place(pages, 2 * match_at), place(pages, 2 * match_at + 1))
   winner =
     place(pages, match_at).entry() else return "{label(roster, top)} v {label(roster, bottom)}"
@@ -53,6 +53,19 @@ pub fn describe_player(pages: [Page], roster: Roster, player: Player) -> Text {
   } else {
     "{name} lost in the {round}"
   }
+}
+
+// Describes a match that an edit has touched, the walkovers that followed from it, and where that
+// leaves its winner.
+pub fn describe_outcome(pages: [Page], roster: Roster, match_at: Size) -> Text {
+  var text = describe_match(pages, roster, match_at), at = match_at / 2
+  winner = place(pages, match_at).entry() else return text
+  while at >= 1 and place(pages, at).has_playing(winner.player) {
+    text.add("\n{describe_match(pages, roster, at)}")
+    at /= 2
+  }
+
+  "{text}\n{describe_player(pages, roster, winner.player)}"
 }
 
 // Lists every match, a round at a time, from the top of the draw to the bottom.
