@@ -5,7 +5,19 @@ import system
 import ./draw { Draw, NoDraw, Refused }
 import ./page_file { Damaged }
 import ./roster { InvalidRoster }
+import ./session
 import ./store { Busy, Store }
+
+// Only the store changes files, and it isn't used again after a commit has failed.
+claim never uses files except [
+  files.read,
+  store.create,
+  store.read_committed,
+  Store.open,
+  Store.commit,
+]
+
+claim before Store.commit(_) { Store.commit never failed }
 
 // Keeps a tennis draw in FOLDER, safe from crashes.
 data Options { folder: cli.File, command: Command }
@@ -17,6 +29,7 @@ type Command =
   | show  // print the draw as it was last committed
   | result(winner: Text, loser: Text, score: List<Text>)  // enter a result, and commit it
   | withdraw(player: Text)  // withdraw a player, and commit that
+  | session  // read edits, savepoints and commits from standard input (try help there)
 
 fn print(text: Str) { io.write_stdout("{text}\n") }
 
@@ -28,6 +41,36 @@ fn edit_once(folder: Path, change: fn(edit Draw) -> Text fails Refused) {
   outcome = change(edit opened)
   opened.store.commit()
   print(outcome)
+}
+
+// A person at a terminal can answer a refusal. A script can't, and might go on to commit an edit
+// that it meant to undo, so it's stopped.
+fn run_session(folder: Path) {
+  var opened = Draw.open(folder), input = io.stdin(), line_number = 0
+  is_interactive = Terminal.is_terminal(:input)
+  loop {
+    if is_interactive { io.write_stdout("draw> ") }
+    line = input.read_line() else break
+    line_number += 1
+    reply = session.run_line(edit opened, line) catch Refused(refused) {
+      if not is_interactive {
+        fail Refused { reason: "line {line_number}: {refused.reason}" }
+      }
+
+      _ = report(1, refused.reason)
+      continue
+    }
+
+    match reply {
+      :say(text) => print(text)
+      :nothing => {}
+      :quit => break
+    }
+  }
+
+  if opened.store.pages.has_edits() {
+    fail Refused { reason: "the session ended without a commit, so its last edits were dropped" }
+  }
 }
 
 fn run(folder: Path, command: Command) {
@@ -42,6 +85,7 @@ fn run(folder: Path, command: Command) {
     :result(winner, loser, score) =>
       edit_once(folder, (edit opened) => opened.enter_result(winner, loser, score.join(" ")))
     :withdraw(player) => edit_once(folder, (edit opened) => opened.withdraw(player))
+    :session => run_session(folder)
   }
 }
 

@@ -1,6 +1,7 @@
 // These tests run the real main on a simulated machine.
 import server/scenarios {
-  CommandResult, check_all_or_nothing, read_file_bytes, run_command, write_file,
+  CommandResult, check_all_or_nothing, read_file_bytes, run_command, start_command, becomes_true,
+  write_file,
 }
 
 const entrants = "Ann\nbye\nBo\nCy\nDi\nEd\nFlo Ray\nGus\n"
@@ -147,4 +148,101 @@ test "walkovers wait for an opponent who isn't known yet" with scenarios {
 test "whatever fails, a withdrawal and its walkover are stored together or not at all"
     with scenarios {
   with_draw(() => check_all_or_nothing("cup withdraw Bo", reads: ["cup show"]))
+}
+
+fn run_session_of(lines: Str) -> CommandResult { run_command("cup session", input: lines) }
+
+test "undoing a withdrawal keeps the edits before its savepoint" with scenarios {
+  with_draw(() => {
+    expect run_session_of("""
+      result Bo Cy 6-4 6-3
+      savepoint injury
+      withdraw "Flo Ray"
+
+      savepoint upset
+      result Ed Di 7-5 7-5
+      status
+      rollback to upset
+      rollback to injury
+      rollback to injury
+      release injury
+      commit
+      status
+      quit
+      this line is never read
+      """)
+      == printed("""
+        Bo beat Cy 6-4 6-3
+        Bo is in the semifinals
+        set savepoint injury
+        Gus has a walkover against Flo Ray (withdrawn)
+        Gus is in the semifinals
+        set savepoint upset
+        Ed beat Di 7-5 7-5
+        Ed is in the semifinals
+        savepoints: injury > upset
+        there are edits to commit
+        back at savepoint upset: restored pages 1, 2
+        back at savepoint injury: restored page 1
+        back at savepoint injury: no page to restore
+        released savepoint injury
+        committed
+        no savepoints
+        nothing to commit
+        """)
+
+    // The file is, byte for byte, that of a draw in which only the first result was entered.
+    expect run_command("plate new", input: entrants).exit_code == 0
+    expect run_command("plate result Bo Cy 6-4 6-3").exit_code == 0
+    expect read_file_bytes("plate/pages") == stored_pages()
+  })
+}
+
+test "a script stops at its first refusal, and commits nothing more" with scenarios {
+  with_draw(() => {
+    before = stored_pages()
+    (line, reason) = each(
+      ("rollback to typo", "there's no savepoint named typo"),
+      ("release typo", "there's no savepoint named typo"),
+      ("rollback mark", "that isn't a command, or has the wrong words (try help)"),
+      ("withdraw Flo Ray", "that isn't a command, or has the wrong words (try help)"),
+      ("savepoint ''", "a savepoint needs a name that can be printed"),
+      (
+        "withdraw O'Neil",
+        "a quote is left open (put double quotes around a name that has an apostrophe)",
+      ),
+    )
+    ended = run_session_of("savepoint mark\nwithdraw Bo\n{line}\ncommit\n")
+    expect ended.exit_code == 1 and ended.stderr == "draw: line 3: {reason}\n"
+    expect stored_pages() == before
+  })
+}
+
+test "edits that aren't committed are dropped, with a warning" with scenarios {
+  with_draw(() => {
+    before = stored_pages()
+    expect run_session_of("withdraw Bo\nrollback").exit_code == 0
+    ended = run_session_of("withdraw Bo\nsavepoint mark")
+    expect ended.exit_code == 1
+    expect ended.stderr
+      == "draw: the session ended without a commit, so its last edits were dropped\n"
+    expect stored_pages() == before
+  })
+}
+
+test "at a terminal, a session goes on after a refusal, and others see only its commits"
+    with scenarios {
+  with_draw(() => {
+    before = run_command("cup show")
+    referee = start_command("cup session", has_terminal: true)
+    referee.type_text("withdraw Bo\nwithdraw Nobody\nstatus\n")
+    expect becomes_true(1s, () => referee.terminal_output().contains("there are edits to commit"))
+    expect run_command("cup show") == before
+    expect run_command("cup withdraw Di")
+      == failed(3, "the draw is busy: someone else is editing it")
+
+    referee.type_text("commit\nquit\n")
+    expect referee.wait_for_exit(1m) == 0
+    expect run_command("cup show").stdout.contains("Cy has a walkover against Bo")
+  })
 }

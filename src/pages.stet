@@ -160,6 +160,20 @@ pub fn Pages.roll_back_to(edit self, depth: Size) -> List<Size> {
   undo.originals.keys().sorted()
 }
 
+// Whether the transaction has written or added a page, and not rolled that back.
+pub fn Pages.has_edits(self) -> Bool {
+  claim result or @current == @marks[0].snapshot
+
+  for depth in reverse 0..@marks.size {
+    invariant depth == @marks.size or @marks[depth].snapshot == @current
+
+    undo = @marks[depth].undo
+    if undo.page_count < @current.size or not undo.originals.is_empty() { return true }
+  }
+
+  false
+}
+
 // Forgets every savepoint, and returns what would undo the whole transaction.
 pub fn Pages.prepare_commit(edit self) -> Undo {
   claim @current == old @current

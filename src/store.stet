@@ -93,13 +93,17 @@ pub fn Store.open(folder: Path) -> Store {
 // Makes the transaction durable, and starts the next. After a failure the store has to be opened
 // again, since only recovery can tell whether the commit took effect.
 pub fn Store.commit(edit self) {
+  claim if succeeds {
+    write_changes returned _ or old @pages.current == (old @pages.marks)[0].snapshot
+  }
+
   // What goes into the journal leads back to the last commit.
   claim before write_changes(_, undo, current) {
     current == old @pages.current and undoes(undo, current, (old @pages.marks)[0].snapshot)
   }
 
-  undo = @pages.prepare_commit()
-  if not undo.originals.is_empty() or undo.page_count < @pages.current.size {
+  if @pages.has_edits() {
+    undo = @pages.prepare_commit()
     write_changes(@folder, undo, @pages.current)
   }
 

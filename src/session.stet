@@ -1,0 +1,95 @@
+// The commands of a session. A session is always in a transaction, and a commit starts the next.
+import shlex
+import ./draw { Draw, Refused }
+import ./pages { Pages }
+import ./roster { is_printable }
+import ./wording
+
+const help = """
+  result WINNER LOSER [SCORE]  enter a result
+  withdraw PLAYER              withdraw a player, so that the opponent advances
+  savepoint NAME               set a mark
+  rollback to NAME             undo all that came after the mark, which stays set
+  release NAME                 forget the mark and later ones, but keep the edits
+  rollback                     undo all that came after the last commit
+  commit                       store the edits, and forget every mark
+  show                         print the draw, with the edits so far
+  status                       list the marks, and say whether there's anything to commit
+  quit                         leave, and drop what isn't committed
+  Put double quotes around a name that has a space or an apostrophe.
+  """
+
+pub type Reply = say(Text) | nothing | quit
+
+pub fn run_line(edit draw: Draw, line: [u8]) -> Reply {
+  claim if fails Refused(_) { draw.store.pages.current == old draw.store.pages.current }
+
+  text = line.utf8() else fail Refused { reason: "the line isn't UTF-8" }
+  words = shlex.split(text) else fail Refused {
+    reason: "a quote is left open (put double quotes around a name that has an apostrophe)",
+  }
+
+  :say(match words {
+    [] => return :nothing
+    ["quit"] => return :quit
+    ["result", winner, loser, ..] => draw.enter_result(winner, loser, words[3..].join(" "))
+    ["withdraw", player] => draw.withdraw(player)
+    ["savepoint", name] => set_savepoint(edit draw.store.pages, name)
+    ["rollback", "to", name] => roll_back_to(edit draw.store.pages, name)
+    ["release", name] => release(edit draw.store.pages, name)
+    ["rollback"] => "back at the last commit: {describe_restored(draw.store.pages.roll_back_to(0))}"
+    ["commit"] => commit(edit draw)
+    ["show"] => wording.describe_draw(draw.store.pages.current, draw.roster)
+    ["status"] => status(draw.store.pages)
+    ["help"] => help
+    else => fail Refused { reason: "that isn't a command, or has the wrong words (try help)" }
+  })
+}
+
+fn commit(edit draw: Draw) -> Text {
+  draw.store.commit()
+  "committed"
+}
+
+fn set_savepoint(edit pages: Pages, name: Str) -> Text {
+  if name.is_empty() or not is_printable(name) {
+    fail Refused { reason: "a savepoint needs a name that can be printed" }
+  }
+
+  pages.set_savepoint(name)
+  "set savepoint {name}"
+}
+
+fn savepoint_depth(pages: Pages, name: Str) -> Size {
+  pages.find_savepoint(name) else fail Refused { reason: "there's no savepoint named {name}" }
+}
+
+fn roll_back_to(edit pages: Pages, name: Str) -> Text {
+  claim if (old pages).find_savepoint(name) is some(depth) {
+    succeeds and pages.current == (old pages.marks)[depth].snapshot
+  } else {
+    fails
+  }
+
+  depth = savepoint_depth(pages, name)
+  "back at savepoint {name}: {describe_restored(pages.roll_back_to(depth))}"
+}
+
+fn release(edit pages: Pages, name: Str) -> Text {
+  pages.release_after(savepoint_depth(pages, name) - 1)
+  "released savepoint {name}"
+}
+
+fn describe_restored(numbers: [Size]) -> Text {
+  match numbers {
+    [] => "no page to restore"
+    [number] => "restored page {number}"
+    else => "restored pages {numbers.map(number => "{number}").join(", ")}"
+  }
+}
+
+fn status(pages: Pages) -> Text {
+  names = pages.marks[1..].map(mark => mark.name)
+  marks = if names.is_empty() { "no savepoints" } else { "savepoints: {names.join(" > ")}" }
+  "{marks}\n{if pages.has_edits() { "there are edits to commit" } else { "nothing to commit" }}"
+}
