@@ -1,8 +1,10 @@
 // These tests run the real main on a simulated machine.
 import server/scenarios {
-  CommandResult, check_all_or_nothing, read_file_bytes, run_command, start_command, becomes_true,
-  write_file,
+  CommandResult, check_all_or_nothing, check_concurrent, power_loss, read_file_bytes, run_command,
+  start_command, becomes_true, write_file,
 }
+import ./journal
+import ./pages { Undo, blank_page }
 
 const entrants = "Ann\nbye\nBo\nCy\nDi\nEd\nFlo Ray\nGus\n"
 
@@ -57,9 +59,9 @@ test "new never replaces a draw, and makes none from a bad list" with scenarios 
 
 test "a damaged draw isn't shown" with scenarios {
   with_draw(() => {
-    var pages = stored_pages()
-    pages[5000] ^= 1
-    write_file("cup/pages", pages)
+    var damaged = stored_pages()
+    damaged[5000] ^= 1
+    write_file("cup/pages", damaged)
     expect run_command("cup show")
       == failed(3, "the draw is damaged: page 1 doesn't match its checksum")
   })
@@ -244,5 +246,78 @@ test "at a terminal, a session goes on after a refusal, and others see only its 
     referee.type_text("commit\nquit\n")
     expect referee.wait_for_exit(1m) == 0
     expect run_command("cup show").stdout.contains("Cy has a walkover against Bo")
+  })
+}
+
+// This overwrites two pages and adds a third.
+fn growing_session() -> Text {
+  "withdraw Di\nsavepoint mark\nwithdraw Gus\nrollback to mark\nresult Bo Cy {"6".repeat(5000)}\ncommit\n"
+}
+
+test "whatever fails, even in recovery, a session is stored whole or not at all" with scenarios {
+  with_draw(() => check_all_or_nothing("cup session", input: growing_session(), reads: [
+    "cup show",
+  ]))
+}
+
+test "whatever fails, a session keeps each commit that it reported" with scenarios {
+  with_draw(() => {
+    ended =
+      simulate(() => run_session_of("withdraw Bo\ncommit\nwithdraw Di\ncommit\nwithdraw Gus\n"))
+    shown = run_command("cup show")
+    expect shown.exit_code == 0
+    withdrawn = ["Bo", "Di", "Gus"].filter(name => shown.stdout.contains("{name} (withdrawn)"))
+    expect withdrawn.size <= 2 and withdrawn == ["Bo", "Di"][..withdrawn.size]
+    expect withdrawn.size >= ended.stdout.count("committed")
+
+    power_loss()
+    expect run_command("cup show") == shown
+  })
+}
+
+table Concurrent | arguments: Str {
+  show           | "cup show"
+  win            | "cup result Bo Cy 6-4"
+  loss           | "cup result Cy Bo 7-5"
+  withdrawal     | "cup withdraw Bo"
+  other_match    | "cup withdraw Di"
+}
+
+test "two commands at once act as if one ran after the other" (
+  first: Concurrent,
+  second: Concurrent,
+) with scenarios {
+  with_draw(() => check_concurrent(first.arguments, second.arguments, reads: ["cup show"], busy: [
+    "is busy",
+  ]))
+}
+
+test "of two runs that make the same draw at once, one wins" with scenarios {
+  with_machine(
+    () => check_concurrent(
+      "cup new",
+      "cup new",
+      reads: ["cup show"],
+      busy: ["is busy"],
+      first_input: entrants,
+      second_input: "Hal\nIda",
+    )
+  )
+}
+
+test "a command can run while another is recovering" (first: Concurrent, second: Concurrent)
+    with scenarios {
+  with_draw(() => {
+    // This is what a crash leaves just before a commit would have removed its journal.
+    page_count = stored_pages().size / page_file.page_size
+    var places = blank_page
+    places.copy_from(stored_pages()[page_file.page_size..][..places.size])
+    expect run_command("cup withdraw Gus").exit_code == 0
+    write_file("cup/journal", journal.encode(Undo {
+      page_count,
+      originals: Map.of_pairs([(1, places)]),
+    }))
+
+    check_concurrent(first.arguments, second.arguments, reads: ["cup show"], busy: ["is busy"])
   })
 }
