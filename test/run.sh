@@ -25,3 +25,15 @@ expect_exit 2 "$PROGRAM" cup show
 printf 'Ann\nBo\nCy\nDi\n' | expect_exit 0 "$PROGRAM" cup new
 expect_exit 0 "$PROGRAM" cup show
 expect_text out 'Ann v Bo'
+
+expect_exit 0 "$PROGRAM" cup result Ann Bo 6-4 6-3
+expect_exit 1 "$PROGRAM" cup result Ann Cy
+expect_text err 'Cy is in the semifinals'
+printf 'savepoint injury\nwithdraw Cy\nrollback to injury\nwithdraw Di\ncommit\n' |
+  expect_exit 0 "$PROGRAM" cup session
+expect_exit 0 "$PROGRAM" cup show
+expect_text out 'Ann v Cy'
+
+echo junk >> cup/pages
+expect_exit 3 "$PROGRAM" cup show
+expect_text err 'the draw is damaged'
