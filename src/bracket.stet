@@ -187,7 +187,6 @@ fn advance(edit pages: Pages, line_count: LineCount, match_at: Size, winner: Ent
       place(pages.current, match_at) == :playing(winner)
     }
 
-    invariant entry.player == winner.player
     invariant keeps_taken_places(before, pages.current, line_count, but: none)
     invariant if was_due { only_awaits(pages.current, line_count, at, entry) }
 

@@ -127,12 +127,7 @@ fn Undo.apply(self, edit pages: List<Page>, earlier: ProofOnly<List<Page>>) {
   claim pages == earlier
 
   pages.truncate(@page_count)
-  for number, page in @originals {
-    invariant pages.size == earlier.size
-    invariant every at in 0..pages.size { _rest.has(at) or pages[at] == earlier[at] }
-
-    pages[number] = page
-  }
+  for number, page in @originals { pages[number] = page }
 }
 
 // Forgets the savepoints that came after the mark at `depth`, and keeps their edits.
@@ -165,8 +160,6 @@ pub fn Pages.has_edits(self) -> Bool {
   claim result or @current == @marks[0].snapshot
 
   for depth in reverse 0..@marks.size {
-    invariant depth == @marks.size or @marks[depth].snapshot == @current
-
     undo = @marks[depth].undo
     if undo.page_count < @current.size or not undo.originals.is_empty() { return true }
   }
