@@ -14,28 +14,31 @@ import ./pages { Page, Pages, Undo, undoes }
 // This is long enough for a queue of single commands, but not for a referee's open session.
 const editor_wait = 5s
 
-pub type Store { pub pages: Pages, folder: Path, editor_lock: io.Lock }
+// The folder is held open, so that a commit can't land in another that has since taken its name.
+pub type Store { pub pages: Pages, folder: io.Folder, editor_lock: io.Lock }
 
 // Another editor has the store open.
 pub data Busy {}
 
 // Makes an empty store, unless the folder has one already.
-pub fn create(folder: Path) {
-  io.make_folders(folder)
-  _ = io.open_to_write("{folder}/pages")
+pub fn create(path: Path) {
+  io.make_folders(path)
+  _ = io.Folder.open_to_edit(path).open_to_write("pages")
 }
 
 // Returns the pages as of the last commit, after recovering from a crash if there was one.
-pub fn read_committed(folder: Path) -> List<Page> {
-  claim before read_pages(_) { io.exists returned false or recover returned _ }
+pub fn read_committed(path: Path) -> List<Page> { load(io.Folder.open_to_edit(path)) }
 
-  file = io.open("{folder}/pages")
+fn load(folder: io.Folder) -> List<Page> {
+  claim before read_pages(_) { io.Folder.exists returned false or recover returned _ }
+
+  file = folder.open("pages")
   file.lock(shared: true)
 
   // A run that was killed may have added or removed the journal without syncing that. We're about
   // to rely on whether it's there, so a power cut mustn't change that afterward.
-  io.sync(folder)
-  if not io.exists("{folder}/journal") { return read_pages(file) }
+  folder.sync()
+  if not folder.exists("journal") { return read_pages(file) }
 
   file.close()
   writable = lock_to_write(folder)
@@ -43,23 +46,23 @@ pub fn read_committed(folder: Path) -> List<Page> {
   read_pages(writable)
 }
 
-fn lock_to_write(folder: Path) -> io.File {
-  file = io.open_to_write("{folder}/pages", create: false)
+fn lock_to_write(folder: io.Folder) -> io.File {
+  file = folder.open_to_write("pages", create: false)
   file.lock()
   file
 }
 
-fn recover(folder: Path, file: io.File) {
-  claim before io.remove(_, _) { restore returned _ }
+fn recover(folder: io.Folder, file: io.File) {
+  claim before io.Folder.remove(_, _, _) { restore returned _ }
 
   // Others may have recovered, or even committed and crashed, while we waited for the lock.
-  io.sync(folder)
-  saved = io.read("{folder}/journal") catch io.Error { reason: :missing, .. } { return }
+  folder.sync()
+  saved = folder.read("journal") catch io.Error { reason: :missing, .. } { return }
 
   // The journal only gets its name once it's whole, so a crash can't explain a bad one.
   undo = journal.decode(saved) else fail Damaged { problem: "the journal can't be read" }
   restore(file, undo)
-  io.remove("{folder}/journal")
+  folder.remove("journal")
 }
 
 fn restore(file: io.File, undo: Undo) {
@@ -82,12 +85,11 @@ fn restore(file: io.File, undo: Undo) {
 }
 
 // Opens the store for editing, and starts a transaction.
-pub fn Store.open(folder: Path) -> Store {
-  editor_lock = io.lock("{folder}/", editor_wait) catch io.Error { reason: :busy, .. } {
-    fail Busy {}
-  }
+pub fn Store.open(path: Path) -> Store {
+  folder = io.Folder.open_to_edit(path)
+  editor_lock = folder.lock(editor_wait) catch io.Error { reason: :busy, .. } { fail Busy {} }
 
-  Store { pages: Pages(read_committed(folder)), folder, editor_lock }
+  Store { pages: Pages(load(folder)), folder, editor_lock }
 }
 
 // Makes the transaction durable, and starts the next. After a failure the store has to be opened
@@ -110,23 +112,25 @@ pub fn Store.commit(edit self) {
   @pages.finish_commit()
 }
 
-fn write_changes(folder: Path, undo: Undo, current: [Page]) {
+fn write_changes(folder: io.Folder, undo: Undo, current: [Page]) {
   // A page is only overwritten once a saved journal can put it back, or cut it off.
   claim before write_page(_, number, page) {
-    (any io.save(_, saved, durable) returned _ { durable and saved == journal.encode(undo) })
+    (any io.Folder.save(_, _, saved, _, durable) returned _ {
+      durable and saved == journal.encode(undo)
+    })
       and (undo.originals.has(number) or number >= undo.page_count)
       and page == current[number]
   }
 
   // The journal stays until the last page has been synced.
   claim before write_page(_, _, _) { io.File.sync never called }
-  claim before io.remove(_, durable) { durable and io.File.sync returned _ }
-  claim if succeeds { io.remove returned _ }
+  claim before io.Folder.remove(_, _, durable) { durable and io.File.sync returned _ }
+  claim if succeeds { io.Folder.remove returned _ }
 
   file = lock_to_write(folder)
-  io.save("{folder}/journal", journal.encode(undo))
+  folder.save("journal", journal.encode(undo))
   for number, _ in undo.originals { write_page(file, number, current[number]) }
   for number in undo.page_count..current.size { write_page(file, number, current[number]) }
   file.sync()
-  io.remove("{folder}/journal")
+  folder.remove("journal")
 }

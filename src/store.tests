@@ -104,3 +104,14 @@ test "a journal isn't applied to a page file that has lost pages" {
     problem: "the journal is for more pages than there are",
   }
 }
+
+test "a commit goes to the store that was opened, even if another has taken its name" {
+  first_commit()
+  var store = Store.open("draw")
+  store.pages.write(1, [9; page_capacity])
+  io.rename("draw", "moved")
+  first_commit()
+  store.commit()
+  expect read_committed("draw") == filled([1, 2, 3])
+  expect read_committed("moved") == filled([1, 9, 3])
+}
