@@ -18,3 +18,18 @@
 5. When a player withdraws, the opponent advances, and the player who withdrew never does.
 6. An edit that's refused changes nothing, and no edit overwrites a match that's been decided.
 7. A damaged draw is reported, and never shown or edited as if it were sound.
+
+## Other rules
+- Names match whatever their case, and however their accents were typed. Two players can't share
+  one, and nobody can be named "bye". A name, a score or a savepoint can't have a control character.
+- In the list of players, blank lines and the spaces around a name don't count. A bye can't meet a
+  bye. The program never reorders the list, or adds byes to it.
+- A score is optional free text, and isn't checked against the rules of tennis.
+- A player who has lost, has withdrawn or is the champion can't withdraw. If both players in a match
+  drop out, the second has already advanced, and so withdraws from the next round.
+- A savepoint's name is matched exactly. It may be used again, and then means the newest such mark.
+- A piped session stops at the first line that's refused, and keeps only its earlier commits. At a
+  terminal, the session goes on.
+- One editor has the draw at a time, and a session counts until it ends. Another waits five seconds
+  and then gives up. `show` works meanwhile, and prints the last commit.
+- `new` never replaces a draw.
