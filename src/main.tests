@@ -292,6 +292,29 @@ test "two commands at once act as if one ran after the other" (
   ]))
 }
 
+// Pages from before this commit and after it don't make a sound draw, since its score adds a page.
+test "show never reads half of a commit" with scenarios {
+  with_draw(
+    () => check_concurrent(
+      "cup show",
+      "cup session",
+      reads: ["cup show"],
+      second_input: growing_session(),
+    )
+  )
+}
+
+test "show waits for a commit that's under way, and doesn't undo it" with scenarios {
+  with_draw(
+    () => check_concurrent(
+      "cup session",
+      "cup show",
+      reads: ["cup show"],
+      first_input: growing_session(),
+    )
+  )
+}
+
 test "of two runs that make the same draw at once, one wins" with scenarios {
   with_machine(
     () => check_concurrent(

@@ -29,8 +29,31 @@ pub fn create(path: Path) {
 // Returns the pages as of the last commit, after recovering from a crash if there was one.
 pub fn read_committed(path: Path) -> List<Page> { load(io.Folder.open_to_edit(path)) }
 
+// Whether the latest lock was taken on this file, keeps out those it has to, and is still held.
+spec fn is_locked(file: io.File, to_write: Bool) -> Bool {
+  io.File.unlock never called
+    and last io.File.lock(locked, _, shared) returned _
+    and locked.handle == file.handle
+    and not (to_write and shared)
+}
+
+// Whether the folder has been synced since the latest lock, so that its journal can't come or go.
+spec fn is_settled() -> Bool {
+  io.File.lock returned _ and after io.File.lock(_) returned _ { io.Folder.sync returned _ }
+}
+
 fn load(folder: io.Folder) -> List<Page> {
-  claim before read_pages(_) { io.Folder.exists returned false or recover returned _ }
+  // Pages are read under the same lock as was held to see that there's no journal, or to undo it.
+  claim before read_pages(file) {
+    is_locked(file, to_write: false) and after io.File.lock(_) returned _ {
+      io.Folder.exists(_, "journal") returned false or recover returned _
+    }
+  }
+
+  claim before write_page(file, _, _) { is_locked(file, to_write: true) }
+  claim before io.File.resize(file, _) { is_locked(file, to_write: true) }
+  claim before io.Folder.exists(_, _) { is_settled() }
+  claim before io.Folder.read(_, _, _) { is_settled() }
 
   file = folder.open("pages")
   file.lock(shared: true)
@@ -86,6 +109,9 @@ fn restore(file: io.File, undo: Undo) {
 
 // Opens the store for editing, and starts a transaction.
 pub fn Store.open(path: Path) -> Store {
+  // No other editor can commit once the pages have been read.
+  claim before load(_) { io.Folder.lock(shared: false) returned _ }
+
   folder = io.Folder.open_to_edit(path)
   editor_lock = folder.lock(editor_wait) catch io.Error { reason: :busy, .. } { fail Busy {} }
 
@@ -121,6 +147,11 @@ fn write_changes(folder: io.Folder, undo: Undo, current: [Page]) {
       and (undo.originals.has(number) or number >= undo.page_count)
       and page == current[number]
   }
+
+  // Readers are kept out from before the journal appears until it's gone.
+  claim before io.Folder.save(_, _, _, _, _) { io.File.lock(shared: false) returned _ }
+  claim before write_page(file, _, _) { is_locked(file, to_write: true) }
+  claim io.File.unlock never called and io.File.close never called
 
   // The journal stays until the last page has been synced.
   claim before write_page(_, _, _) { io.File.sync never called }

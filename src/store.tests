@@ -88,6 +88,31 @@ test "recovery puts back a page that was overwritten" {
   expect Fs.files["draw/pages"] == before
 }
 
+// A run is killed after it removes its journal, and before it syncs that. `recover` meets this if
+// it happens during the wait for its lock.
+test "a power cut can't take back a commit that a reader has seen" {
+  first_commit()
+  undo = Undo { page_count: 3, originals: Map.of_pairs([(0, [1; page_capacity])]) }
+  io.save("draw/journal", journal.encode(undo))
+  folder = io.Folder.open_to_edit("draw")
+  file = lock_to_write(folder)
+  write_page(file, 0, [4; page_capacity])
+  file.sync()
+  folder.remove("journal", durable: false)
+
+  seen = if each(true, false) {
+    recover(folder, file)
+    read_pages(file)
+  } else {
+    file.unlock()
+    load(folder)
+  }
+
+  expect seen == filled([4, 2, 3])
+  Disk.restart(each(0..4))
+  expect read_committed("draw") == seen
+}
+
 test "a damaged journal is reported, and kept" {
   first_commit()
   leave_interrupted_commit()
