@@ -25,6 +25,13 @@ pub spec fn undoes(undo: Undo, later: [Page], earlier: [Page]) -> Bool {
     })
 }
 
+// Whether `numbers` has just those pages of `earlier` that are different in `later`, each once.
+pub spec fn lists_changes(numbers: [Size], earlier: [Page], later: [Page]) -> Bool {
+  (every number: Size {
+    numbers.has(number) == (number < earlier.size and later.get(number) != earlier[number])
+  }) and every number in numbers { numbers.count_of(number) == 1 }
+}
+
 // A point that the transaction can return to. Its `undo` covers the changes up to the next mark.
 pub type Mark { pub readonly name: Text, pub readonly snapshot: ProofOnly<List<Page>>, undo: Undo }
 
@@ -122,12 +129,32 @@ fn Undo.absorb(edit self, later: Undo) {
   }
 }
 
-fn Undo.apply(self, edit pages: List<Page>, earlier: ProofOnly<List<Page>>) {
+// Returns the pages that it put back. One that was written, but is as it was, is left alone.
+fn Undo.apply(self, edit pages: List<Page>, earlier: ProofOnly<List<Page>>) -> List<Size> {
   proved require undoes(self, pages, earlier)
   claim pages == earlier
+  claim lists_changes(result, earlier, old pages)
 
+  var restored = List<Size>()
   pages.truncate(@page_count)
-  for number, page in @originals { pages[number] = page }
+  for number, page in @originals {
+    invariant pages.size == earlier.size
+    invariant every other in 0..earlier.size {
+      pages[other] == if _rest.has(other) { (old pages)[other] } else { earlier[other] }
+    }
+
+    invariant every other: Size {
+      restored.count_of(other)
+        == if other < pages.size and pages[other] != (old pages)[other] { 1 } else { 0 }
+    }
+
+    if pages[number] != page {
+      pages[number] = page
+      restored.push(number)
+    }
+  }
+
+  restored
 }
 
 // Forgets the savepoints that came after the mark at `depth`, and keeps their edits.
@@ -147,12 +174,12 @@ pub fn Pages.release_after(edit self, depth: Size) {
 pub fn Pages.roll_back_to(edit self, depth: Size) -> List<Size> {
   require depth < @marks.size
   claim @current == (old @marks)[depth].snapshot
+  claim lists_changes(result, (old @marks)[depth].snapshot, old @current) and result.is_sorted()
   claim @marks.size == depth + 1 and share_marks(self, old self, depth + 1)
 
   @release_after(depth)
   undo = replace(edit @marks[depth].undo, Undo { page_count: @marks[depth].undo.page_count })
-  undo.apply(edit @current, @marks[depth].snapshot)
-  undo.originals.keys().sorted()
+  undo.apply(edit @current, @marks[depth].snapshot).sorted()
 }
 
 // Whether the transaction has written or added a page, and not rolled that back.

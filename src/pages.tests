@@ -21,6 +21,15 @@ test "a rollback restores just the pages that changed after its savepoint" {
   expect pages.first_bytes() == [1, 2, 3]
 }
 
+test "a page that was changed and changed back isn't restored" {
+  var pages = Pages([filled(1), filled(2)])
+  pages.write(0, filled(10))
+  pages.write(0, filled(1))
+  pages.write(1, filled(20))
+  expect pages.roll_back_to(0) == [1]
+  expect not pages.has_edits()
+}
+
 test "a name finds its newest savepoint, and never the start of the transaction" {
   var pages = Pages([])
   expect pages.find_savepoint("") is none
@@ -59,7 +68,12 @@ test "savepoints agree with keeping a whole copy at each mark" (steps: List<Step
       }
       :roll_back(choice) => {
         depth = Int(choice) % copies.size
-        _ = pages.roll_back_to(depth)
+        var changed = List<Size>()
+        for number, byte in copies[depth] {
+          if model[number] != byte { changed.push(number) }
+        }
+
+        expect pages.roll_back_to(depth) == changed
         copies.truncate(depth + 1)
         model = copies[depth]
       }

@@ -47,6 +47,19 @@ test "a commit is read back, and leaves no journal" {
   expect io.list_names("draw") == ["pages"]
 }
 
+test "a commit doesn't write a page whose change was rolled back" {
+  first_commit()
+  var store = Store.open("draw")
+  store.pages.write(0, [4; page_capacity])
+  store.pages.set_savepoint("undone")
+  store.pages.write(1, [9; page_capacity])
+  _ = store.pages.roll_back_to(1)
+
+  Fs.files["draw/pages"][page_size] = 77  // Writing page 1 would put this back.
+  store.commit()
+  expect Fs.files["draw/pages"][0] == 4 and Fs.files["draw/pages"][page_size] == 77
+}
+
 test "a reader doesn't see an open transaction, and a second editor is kept out" {
   first_commit()
   var store = Store.open("draw")
