@@ -76,7 +76,20 @@ fn lock_to_write(folder: io.Folder) -> io.File {
 }
 
 fn recover(folder: io.Folder, file: io.File) {
-  claim before io.Folder.remove(_, _, _) { restore returned _ }
+  claim before restore(_, undo) {
+    any io.Folder.read(_, name, _) returned saved {
+      name == "journal" and journal.decode(saved) == undo
+    }
+  }
+
+  claim before io.Folder.remove(_, name, durable) {
+    name == "journal" and durable and restore returned _
+  }
+
+  // It only leaves the pages alone if there's no journal.
+  claim if succeeds {
+    io.Folder.remove returned _ or io.Folder.read failed io.Error { reason: :missing, .. }
+  }
 
   // Others may have recovered, or even committed and crashed, while we waited for the lock.
   folder.sync()
@@ -88,11 +101,18 @@ fn recover(folder: io.Folder, file: io.File) {
   folder.remove("journal")
 }
 
+spec fn is_written(number: Size) -> Bool { write_page(number: number) returned _ }
+
 fn restore(file: io.File, undo: Undo) {
   claim before write_page(_, number, page) { undo.originals.get(number) == page }
   claim before write_page(_, _, _) { io.File.sync never called }
   claim before io.File.resize(_, size) {
     size == undo.page_count * page_size and io.File.sync never called
+  }
+
+  // Every page in the journal is put back.
+  claim if succeeds {
+    every number, _ in undo.originals { is_written(number) }
   }
 
   claim if succeeds { io.File.resize returned _ and io.File.sync returned _ }
@@ -125,6 +145,14 @@ pub fn Store.commit(edit self) {
     write_changes returned _ or old @pages.current == (old @pages.marks)[0].snapshot
   }
 
+  // Every page that's new or different is written, with what the transaction has for it.
+  claim before write_page(_, number, page) { (old @pages.current).get(number) == page }
+  claim if succeeds {
+    every number, page in old @pages.current {
+      (old @pages.marks)[0].snapshot.get(number) == page or is_written(number)
+    }
+  }
+
   // What goes into the journal leads back to the last commit.
   claim before write_changes(_, undo, current) {
     current == old @pages.current and undoes(undo, current, (old @pages.marks)[0].snapshot)
@@ -138,13 +166,18 @@ pub fn Store.commit(edit self) {
   @pages.finish_commit()
 }
 
+// Whether a transaction has written this page, or added it.
+spec fn is_due(undo: Undo, number: Size) -> Bool {
+  undo.originals.has(number) or number >= undo.page_count
+}
+
 fn write_changes(folder: io.Folder, undo: Undo, current: [Page]) {
   // A page is only overwritten once a saved journal can put it back, or cut it off.
   claim before write_page(_, number, page) {
-    (any io.Folder.save(_, _, saved, _, durable) returned _ {
-      durable and saved == journal.encode(undo)
+    (any io.Folder.save(_, name, saved, _, durable) returned _ {
+      name == "journal" and durable and saved == journal.encode(undo)
     })
-      and (undo.originals.has(number) or number >= undo.page_count)
+      and is_due(undo, number)
       and page == current[number]
   }
 
@@ -155,13 +188,39 @@ fn write_changes(folder: io.Folder, undo: Undo, current: [Page]) {
 
   // The journal stays until the last page has been synced.
   claim before write_page(_, _, _) { io.File.sync never called }
-  claim before io.Folder.remove(_, _, durable) { durable and io.File.sync returned _ }
+  claim before io.File.sync(_) {
+    every number in 0..current.size {
+      if is_due(undo, number) { is_written(number) }
+    }
+  }
+
+  claim before io.Folder.remove(_, name, durable) {
+    name == "journal" and durable and io.File.sync returned _
+  }
+
   claim if succeeds { io.Folder.remove returned _ }
+  claim if succeeds {
+    every number in 0..current.size {
+      if is_due(undo, number) { is_written(number) }
+    }
+  }
 
   file = lock_to_write(folder)
   folder.save("journal", journal.encode(undo))
-  for number, _ in undo.originals { write_page(file, number, current[number]) }
-  for number in undo.page_count..current.size { write_page(file, number, current[number]) }
+  for number, _ in undo.originals {
+    invariant every other, _ in undo.originals { _rest.has(other) or is_written(other) }
+
+    write_page(file, number, current[number])
+  }
+
+  for number in undo.page_count..current.size {
+    invariant every other in 0..number {
+      if is_due(undo, other) { is_written(other) }
+    }
+
+    write_page(file, number, current[number])
+  }
+
   file.sync()
   folder.remove("journal")
 }
