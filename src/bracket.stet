@@ -46,6 +46,8 @@ pub spec fn is_sound(pages: [Page], line_count: LineCount) -> Bool {
 
 // Makes a new draw on pages that have nothing yet. A player who has a bye advances at once.
 pub fn create(edit pages: Pages, roster: Roster) {
+  claim same_marks(pages, old pages)
+
   roster.write(edit pages)
   for line, name in roster.names {
     at = roster.line_count + line

@@ -3,7 +3,7 @@ import io
 import ./bracket
 import ./roster as rosters { Roster }
 import ./sheet { Player }
-import ./store { Store }
+import ./store { Store, starts_from_file }
 import ./wording
 
 // The referee asked for something that can't be done, and nothing has changed.
@@ -12,7 +12,8 @@ pub data Refused { reason: Text }
 pub data NoDraw {}
 
 // A draw that's open for editing, in a transaction.
-pub type Draw { pub readonly roster: Roster, pub store: Store }
+pub type Draw { pub readonly roster: Roster, pub readonly store: Store }
+  claim starts_from_file(@store)
 
 pub fn create(folder: Path, roster: Roster) {
   store.create(folder)
@@ -78,4 +79,26 @@ pub fn Draw.withdraw(edit self, name: Str) -> Text {
 
   at = bracket.furthest_place(@store.pages.current, @roster.line_count, player)
   wording.describe_outcome(@store.pages.current, @roster, at / 2)
+}
+
+pub fn Draw.set_savepoint(edit self, name: Str) { @store.pages.set_savepoint(name) }
+
+pub fn Draw.release_after(edit self, depth: Size) {
+  require depth < @store.pages.marks.size
+
+  @store.pages.release_after(depth)
+}
+
+pub fn Draw.roll_back_to(edit self, depth: Size) -> List<Size> {
+  require depth < @store.pages.marks.size
+
+  @store.pages.roll_back_to(depth)
+}
+
+pub fn Draw.commit(edit self) {
+  claim if succeeds {
+    Store.commit returned _ and @store.stored == old @store.pages.current
+  }
+
+  @store.commit()
 }

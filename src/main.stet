@@ -39,7 +39,7 @@ fn edit_once(folder: Path, change: fn(edit Draw) -> Text fails Refused) {
 
   var opened = Draw.open(folder)
   outcome = change(edit opened)
-  opened.store.commit()
+  opened.commit()
   print(outcome)
 }
 

@@ -198,6 +198,7 @@ pub fn Pages.has_edits(self) -> Bool {
 pub fn Pages.prepare_commit(edit self) -> Undo {
   claim @current == old @current
   claim undoes(result, @current, (old @marks)[0].snapshot)
+  claim @marks.size == 1 and share_marks(self, old self, 1)
 
   @release_after(0)
   @marks[0].undo

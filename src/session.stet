@@ -1,7 +1,7 @@
 // The commands of a session. A session is always in a transaction, and a commit starts the next.
 import shlex
 import ./draw { Draw, Refused }
-import ./pages { Pages }
+import ./pages { Pages, lists_changes }
 import ./roster { is_printable }
 import ./wording
 
@@ -34,10 +34,10 @@ pub fn run_line(edit draw: Draw, line: [u8]) -> Reply {
     ["quit"] => return :quit
     ["result", winner, loser, ..] => draw.enter_result(winner, loser, words[3..].join(" "))
     ["withdraw", player] => draw.withdraw(player)
-    ["savepoint", name] => set_savepoint(edit draw.store.pages, name)
-    ["rollback", "to", name] => roll_back_to(edit draw.store.pages, name)
-    ["release", name] => release(edit draw.store.pages, name)
-    ["rollback"] => "back at the last commit: {describe_restored(draw.store.pages.roll_back_to(0))}"
+    ["savepoint", name] => set_savepoint(edit draw, name)
+    ["rollback", "to", name] => roll_back_to(edit draw, name)
+    ["release", name] => release(edit draw, name)
+    ["rollback"] => roll_back(edit draw)
     ["commit"] => commit(edit draw)
     ["show"] => wording.describe_draw(draw.store.pages.current, draw.roster)
     ["status"] => status(draw.store.pages)
@@ -47,16 +47,16 @@ pub fn run_line(edit draw: Draw, line: [u8]) -> Reply {
 }
 
 fn commit(edit draw: Draw) -> Text {
-  draw.store.commit()
+  draw.commit()
   "committed"
 }
 
-fn set_savepoint(edit pages: Pages, name: Str) -> Text {
+fn set_savepoint(edit draw: Draw, name: Str) -> Text {
   if name.is_empty() or not is_printable(name) {
     fail Refused { reason: "a savepoint needs a name that can be printed" }
   }
 
-  pages.set_savepoint(name)
+  draw.set_savepoint(name)
   "set savepoint {name}"
 }
 
@@ -64,19 +64,34 @@ fn savepoint_depth(pages: Pages, name: Str) -> Size {
   pages.find_savepoint(name) else fail Refused { reason: "there's no savepoint named {name}" }
 }
 
-fn roll_back_to(edit pages: Pages, name: Str) -> Text {
-  claim if (old pages).find_savepoint(name) is some(depth) {
-    succeeds and pages.current == (old pages.marks)[depth].snapshot
+fn roll_back_to(edit draw: Draw, name: Str) -> Text {
+  spec was = old draw.store.pages
+  claim if was.find_savepoint(name) is some(depth) {
+    succeeds and draw.store.pages.current == was.marks[depth].snapshot
   } else {
     fails
   }
 
-  depth = savepoint_depth(pages, name)
-  "back at savepoint {name}: {describe_restored(pages.roll_back_to(depth))}"
+  claim before describe_restored(numbers) {
+    was.find_savepoint(name) is some(depth)
+      and lists_changes(numbers, was.marks[depth].snapshot, was.current)
+  }
+
+  depth = savepoint_depth(draw.store.pages, name)
+  "back at savepoint {name}: {describe_restored(draw.roll_back_to(depth))}"
 }
 
-fn release(edit pages: Pages, name: Str) -> Text {
-  pages.release_after(savepoint_depth(pages, name) - 1)
+fn roll_back(edit draw: Draw) -> Text {
+  claim draw.store.pages.current == old draw.store.stored
+  claim before describe_restored(numbers) {
+    lists_changes(numbers, old draw.store.stored, old draw.store.pages.current)
+  }
+
+  "back at the last commit: {describe_restored(draw.roll_back_to(0))}"
+}
+
+fn release(edit draw: Draw, name: Str) -> Text {
+  draw.release_after(savepoint_depth(draw.store.pages, name) - 1)
   "released savepoint {name}"
 }
 

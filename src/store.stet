@@ -15,7 +15,16 @@ import ./pages { Page, Pages, Undo, undoes }
 const editor_wait = 5s
 
 // The folder is held open, so that a commit can't land in another that has since taken its name.
-pub type Store { pub pages: Pages, folder: io.Folder, editor_lock: io.Lock }
+// `stored` is the pages as they were last read from the file, or committed to it.
+pub type Store {
+  pub pages: Pages,
+  pub readonly stored: ProofOnly<List<Page>>,
+  folder: io.Folder,
+  editor_lock: io.Lock,
+}
+
+// Whether the transaction's first mark stands for what's in the file.
+pub spec fn starts_from_file(store: Store) -> Bool { store.pages.marks[0].snapshot == store.stored }
 
 // Another editor has the store open.
 pub data Busy {}
@@ -27,7 +36,11 @@ pub fn create(path: Path) {
 }
 
 // Returns the pages as of the last commit, after recovering from a crash if there was one.
-pub fn read_committed(path: Path) -> List<Page> { load(io.Folder.open_to_edit(path)) }
+pub fn read_committed(path: Path) -> List<Page> {
+  claim if succeeds { last read_pages returned found and found == result }
+
+  load(io.Folder.open_to_edit(path))
+}
 
 // Whether the latest lock was taken on this file, keeps out those it has to, and is still held.
 spec fn is_locked(file: io.File, to_write: Bool) -> Bool {
@@ -54,6 +67,7 @@ fn load(folder: io.Folder) -> List<Page> {
   claim before io.File.resize(file, _) { is_locked(file, to_write: true) }
   claim before io.Folder.exists(_, _) { is_settled() }
   claim before io.Folder.read(_, _, _) { is_settled() }
+  claim if succeeds { last read_pages returned found and found == result }
 
   file = folder.open("pages")
   file.lock(shared: true)
@@ -131,31 +145,40 @@ fn restore(file: io.File, undo: Undo) {
 pub fn Store.open(path: Path) -> Store {
   // No other editor can commit once the pages have been read.
   claim before load(_) { io.Folder.lock(shared: false) returned _ }
+  claim if succeeds { last read_pages returned found and found == result.stored }
+  claim if succeeds {
+    result.pages.current == result.stored
+      and result.pages.marks.size == 1
+      and starts_from_file(result)
+  }
 
   folder = io.Folder.open_to_edit(path)
   editor_lock = folder.lock(editor_wait) catch io.Error { reason: :busy, .. } { fail Busy {} }
 
-  Store { pages: Pages(load(folder)), folder, editor_lock }
+  pages = Pages(load(folder))
+  Store { stored: proof_only(pages.current), pages, folder, editor_lock }
 }
 
 // Makes the transaction durable, and starts the next. After a failure the store has to be opened
 // again, since only recovery can tell whether the commit took effect.
 pub fn Store.commit(edit self) {
-  claim if succeeds {
-    write_changes returned _ or old @pages.current == (old @pages.marks)[0].snapshot
-  }
+  proved require starts_from_file(self)
+  claim @pages.current == old @pages.current and @pages.marks.size == 1 and starts_from_file(self)
+  claim @stored == if succeeds { @pages.current } else { old @stored }
+
+  claim if succeeds { write_changes returned _ or @pages.current == old @stored }
 
   // Every page that's new or different is written, with what the transaction has for it.
   claim before write_page(_, number, page) { (old @pages.current).get(number) == page }
   claim if succeeds {
     every number, page in old @pages.current {
-      (old @pages.marks)[0].snapshot.get(number) == page or is_written(number)
+      (old @stored).get(number) == page or is_written(number)
     }
   }
 
   // What goes into the journal leads back to the last commit.
   claim before write_changes(_, undo, current) {
-    current == old @pages.current and undoes(undo, current, (old @pages.marks)[0].snapshot)
+    current == old @pages.current and undoes(undo, current, old @stored)
   }
 
   if @pages.has_edits() {
@@ -164,6 +187,7 @@ pub fn Store.commit(edit self) {
   }
 
   @pages.finish_commit()
+  @stored = proof_only(@pages.current)
 }
 
 // Whether a transaction has written this page, or added it.
