@@ -46,6 +46,9 @@ fn edit_once(folder: Path, change: fn(edit Draw) -> Text fails Refused) {
 // A person at a terminal can answer a refusal. A script can't, and might go on to commit an edit
 // that it meant to undo, so it's stopped.
 fn run_session(folder: Path) {
+  // An answer is printed only once its command is done, so "committed" follows the commit.
+  claim before print(text) { last session.run_line returned :say(said) and said == text }
+
   var opened = Draw.open(folder), input = io.stdin(), line_number = 0
   is_interactive = Terminal.is_terminal(:input)
   loop {
@@ -74,6 +77,9 @@ fn run_session(folder: Path) {
 }
 
 fn run(folder: Path, command: Command) {
+  // These report nothing until it's stored.
+  claim before print(_) { command is :show | :session or Store.commit returned _ }
+
   match command {
     :new => {
       list = io.read_stdin().into_text() else fail InvalidRoster { problem: "the list isn't UTF-8" }

@@ -3,6 +3,7 @@ import shlex
 import ./draw { Draw, Refused }
 import ./pages { Pages, lists_changes }
 import ./roster { is_printable }
+import ./store { Store }
 import ./wording
 
 const help = """
@@ -23,6 +24,15 @@ pub type Reply = say(Text) | nothing | quit
 
 pub fn run_line(edit draw: Draw, line: [u8]) -> Reply {
   claim if fails Refused(_) { draw.store.pages.current == old draw.store.pages.current }
+
+  // It says "committed" when it has stored every edit, and at no other time.
+  claim if succeeds {
+    (result is :say(said) and said == "committed") == (Store.commit returned _)
+  }
+
+  claim if succeeds and Store.commit returned _ {
+    draw.store.stored == old draw.store.pages.current
+  }
 
   text = line.utf8() else fail Refused { reason: "the line isn't UTF-8" }
   words = shlex.split(text) else fail Refused {
