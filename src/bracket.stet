@@ -5,6 +5,8 @@ import ./pages { Page, Pages, same_marks }
 import ./roster as rosters { Roster }
 import ./sheet { Arrival, Entry, LineCount, Place, Player, first_text_page, place, set_place }
 
+part proofs/bracket
+
 // Whether a match's outcome follows from the two places that feed it.
 fn follows(top: Place, bottom: Place, outcome: Place) -> Bool {
   match outcome {
@@ -39,8 +41,22 @@ fn is_sound_at(pages: [Page], match_at: Size) -> Bool {
   follows(place(pages, 2 * match_at), place(pages, 2 * match_at + 1), place(pages, match_at))
 }
 
+// Whether a line of the draw has a bye, or the player who's known by that line.
+spec fn is_sound_line(pages: [Page], line_count: LineCount, line: Size) -> Bool {
+  match place(pages, line_count + line) {
+    :open => false
+    :bye => true
+    :playing(entry) | :withdrawn(entry) => entry.player == line and entry.arrival is :drawn
+  }
+}
+
+spec fn has_sound_lines(pages: [Page], line_count: LineCount) -> Bool {
+  every line in 0..line_count { is_sound_line(pages, line_count, line) }
+}
+
 pub spec fn is_sound(pages: [Page], line_count: LineCount) -> Bool {
   first_text_page(line_count) < pages.size
+    and has_sound_lines(pages, line_count)
     and every match_at in 1..line_count { is_sound_at(pages, match_at) }
 }
 
@@ -80,6 +96,9 @@ pub fn load(pages: [Page]) -> Roster {
 }
 
 fn check_lines(pages: [Page], roster: Roster) {
+  require first_text_page(roster.line_count) < pages.size
+  claim if succeeds { has_sound_lines(pages, roster.line_count) }
+
   for line, name in roster.names {
     is_right = match place(pages, roster.line_count + line) {
       :open => false
@@ -105,20 +124,65 @@ fn check_scores(pages: [Page], line_count: LineCount) {
   }
 }
 
+// Whether a player who's at `from`, and keeps winning, comes to `to`.
+pub spec fn leads_to(from: Size, to: Size) -> Bool {
+  claim if result { to == from or to <= from / 2 }
+
+  from == to or (from > to and leads_to(from / 2, to))
+}
+
+// Whether `joint` is the first place that both of the others lead to.
+spec fn paths_join_at(one: Size, other: Size, joint: Size) -> Bool {
+  leads_to(one, joint) and leads_to(other, joint) and every at: Size {
+    if leads_to(one, at) and leads_to(other, at) { at <= joint }
+  }
+}
+
+spec fn is_at(pages: [Page], at: Size, player: Player) -> Bool {
+  place(pages, at).entry() is some(entry) and entry.player == player
+}
+
 // The only match in which two different players can meet.
 pub fn meeting_match(line_count: LineCount, first: Player, second: Player) -> Size {
   require first < line_count, second < line_count
   claim 1 <= result < line_count
+  claim if first != second {
+    paths_join_at(line_count + first, line_count + second, result)
+  }
 
   var (one, other) = ((line_count + first) / 2, (line_count + second) / 2)
-  while one != other and one > 1 { (one, other) = (one / 2, other / 2) }
+  while one != other {
+    invariant 1 <= one < line_count and 1 <= other < line_count
+    invariant if first != second {
+      every at: Size {
+        (leads_to(one, at) and leads_to(other, at))
+          == (leads_to(line_count + first, at) and leads_to(line_count + second, at))
+      }
+    }
+
+    if one > other { one /= 2 } else { other /= 2 }
+  }
+
   one
 }
 
 // The furthest place that a player has come to.
 pub fn furthest_place(pages: [Page], line_count: LineCount, player: Player) -> Size {
-  require player < line_count
+  require player < line_count, first_text_page(line_count) < pages.size
   claim 1 <= result < 2 * line_count
+  claim is_at(pages, result, player) or result == line_count + player
+  claim if is_sound(pages, line_count) {
+    every later in 1..result { not is_at(pages, later, player) }
+  } by {
+    if is_at(pages, result, player) {
+      if result > 1 { goes_no_further(pages, line_count, player, result) }
+    } else {
+      prove leads_to(line_count + player, result)
+      prove every later in 1..result { not is_at(pages, later, player) } by {
+        if is_at(pages, later, player) { came_all_the_way(pages, line_count, player, later) }
+      }
+    }
+  }
 
   var at = line_count + player
   while at > 1 and place(pages, at / 2).entry()?.player == player { at /= 2 }
@@ -137,6 +201,11 @@ spec fn is_ready(pages: [Page], match_at: Size, first: Player, second: Player) -
     and is_in_match(pages, match_at, first)
     and is_in_match(pages, match_at, second)
     and place(pages, match_at) is :open
+}
+
+// Whether the sheet shows a player at this place, with a match still to play.
+spec fn is_waiting(pages: [Page], at: Size, player: Player) -> Bool {
+  place(pages, at).has_playing(player) and place(pages, at / 2) is :open
 }
 
 spec fn has_advanced(pages: [Page], match_at: Size, player: Player, arrival: Arrival) -> Bool {
@@ -158,6 +227,7 @@ spec fn keeps_taken_places(
 // Whether this winner follows from the round before, and every other match is sound.
 spec fn only_awaits(pages: [Page], line_count: LineCount, match_at: Size, winner: Entry) -> Bool {
   follows(place(pages, 2 * match_at), place(pages, 2 * match_at + 1), :playing(winner))
+    and has_sound_lines(pages, line_count)
     and every other in 1..line_count { other == match_at or is_sound_at(pages, other) }
 }
 
@@ -212,6 +282,18 @@ pub fn record_result(
   spec before = old pages.current
   spec meeting = meeting_match(line_count, winner, loser)
   claim result == is_ready(before, meeting, winner, loser)
+
+  // No fair result is refused, whichever match it's for.
+  claim every at in 1..line_count {
+    if is_sound(before, line_count) and is_ready(before, at, winner, loser) {
+      result and at == meeting
+    }
+  } by {
+    if is_sound(before, line_count) and is_ready(before, at, winner, loser) {
+      meet_where_paths_join(before, line_count, winner, loser, at, meeting)
+    }
+  }
+
   claim if result {
     has_advanced(pages.current, meeting, winner, :win)
   } else {
@@ -242,6 +324,18 @@ pub fn withdraw(edit pages: Pages, line_count: LineCount, player: Player) -> Boo
   spec own = furthest_place(before, line_count, player)
   claim result
     == (own > 1 and place(before, own) is :playing(_) and place(before, own / 2) is :open)
+
+  // Just the players who have a match to play can withdraw, and it's from that match.
+  claim if result and is_sound(before, line_count) { is_waiting(before, own, player) }
+  claim every at in 2..2 * line_count {
+    if is_sound(before, line_count) and is_waiting(before, at, player) { result and at == own }
+  } by {
+    if is_sound(before, line_count) and is_waiting(before, at, player) {
+      goes_no_further(before, line_count, player, at)
+      came_all_the_way(before, line_count, player, at)
+    }
+  }
+
   claim if result {
     place(pages.current, own) is :withdrawn(entry) and place(before, own) == :playing(entry)
   } else {

@@ -33,3 +33,15 @@ test "a score that isn't among the texts is reported" {
   set_place(edit pages, 2, 1, :playing(Entry { player: 0, arrival: :win, score_at: 100 }))
   expect load(pages.current) fails Damaged { problem: "a score can't be read" }
 }
+
+test "two players meet in the first match that both can reach" {
+  for first in 0..16 {
+    for second in 0..16 {
+      if first == second { continue }
+
+      // The highest bit in which their lines differ gives the round.
+      expect meeting_match(16, u32(first), u32(second))
+        == (16 + first) >> (first ^ second).bit_width()
+    }
+  }
+}

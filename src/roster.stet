@@ -10,6 +10,7 @@ pub type Roster {
   pub readonly names: List<Text>,
   players: Map<Text, Player>,
 }
+  claim @names.size == @line_count
 
 pub data InvalidRoster { problem: Text }
 

@@ -1,0 +1,85 @@
+// What follows from a draw's being sound.
+part of bracket
+
+// There's only one way to the final.
+proof fn paths_dont_fork(from: Size, nearer: Size, further: Size) {
+  require leads_to(from, nearer), leads_to(from, further), further <= nearer
+  decreases from
+  claim leads_to(nearer, further)
+
+  if from != nearer { paths_dont_fork(from / 2, nearer, further) }
+}
+
+proof fn path_goes_on(from: Size, at: Size) {
+  require leads_to(from, at)
+  decreases from
+  claim leads_to(from, at / 2)
+
+  if from != at { path_goes_on(from / 2, at) }
+}
+
+// A player is only ever on the way from their own line to the final, and was still playing at each
+// earlier place on it.
+proof fn came_all_the_way(pages: [Page], line_count: LineCount, player: Player, at: Size) {
+  require is_sound(pages, line_count), 1 <= at < 2 * line_count, is_at(pages, at, player)
+  decreases 2 * line_count - at
+  claim player < line_count and leads_to(line_count + player, at)
+  claim every earlier in at + 1..2 * line_count {
+    if leads_to(line_count + player, earlier) { place(pages, earlier).has_playing(player) }
+  }
+
+  if at < line_count {
+    prove is_sound_at(pages, at)
+    from = if place(pages, 2 * at).has_playing(player) { 2 * at } else { 2 * at + 1 }
+    came_all_the_way(pages, line_count, player, from)
+    path_goes_on(line_count + player, from)
+    prove every earlier in at + 1..from { not leads_to(line_count + player, earlier) } by {
+      if leads_to(line_count + player, earlier) {
+        paths_dont_fork(line_count + player, from, earlier)
+      }
+    }
+  } else {
+    prove is_sound_line(pages, line_count, at - line_count)
+  }
+}
+
+// A player who has withdrawn, has lost or is still waiting is in no later round.
+pub proof fn goes_no_further(pages: [Page], line_count: LineCount, player: Player, at: Size) {
+  require is_sound(pages, line_count), 1 <= at < 2 * line_count, is_at(pages, at, player)
+  require place(pages, at) is :withdrawn(_) or not is_at(pages, at / 2, player)
+  claim every later in 1..at { not is_at(pages, later, player) } by {
+    if is_at(pages, later, player) {
+      came_all_the_way(pages, line_count, player, at)
+      came_all_the_way(pages, line_count, player, later)
+      path_goes_on(line_count + player, at)
+      paths_dont_fork(line_count + player, at, later)
+    }
+  }
+}
+
+// Two players can only face each other where their paths join.
+proof fn meet_where_paths_join(
+  pages: [Page],
+  line_count: LineCount,
+  first: Player,
+  second: Player,
+  match_at: Size,
+  joint: Size,
+) {
+  require is_sound(pages, line_count), 1 <= match_at < line_count
+  require is_ready(pages, match_at, first, second)
+  require paths_join_at(line_count + first, line_count + second, joint)
+  claim match_at == joint
+
+  one = if place(pages, 2 * match_at).has_playing(first) { 2 * match_at } else { 2 * match_at + 1 }
+  other = opponent_place(one)
+  came_all_the_way(pages, line_count, first, one)
+  came_all_the_way(pages, line_count, second, other)
+  path_goes_on(line_count + first, one)
+  path_goes_on(line_count + second, other)
+  if joint > match_at {
+    paths_dont_fork(line_count + first, max(one, joint), min(one, joint))
+    paths_dont_fork(line_count + second, max(other, joint), min(other, joint))
+    if joint > 2 * match_at { paths_dont_fork(joint, 2 * match_at + 1, 2 * match_at) }
+  }
+}
