@@ -224,6 +224,27 @@ spec fn keeps_taken_places(
   }
 }
 
+// Whether `player` came to this place by a walkover, in a later round than the match at `match_at`.
+spec fn has_walked_on(pages: [Page], match_at: Size, at: Size, player: Player) -> Bool {
+  leads_to(match_at / 2, at) and place(pages, at) == :playing(Entry { player, arrival: :walkover })
+}
+
+// Whether every other match that was open still is, unless this match's winner had a walkover in
+// it.
+spec fn decides_only(
+  before: [Page],
+  after: [Page],
+  line_count: LineCount,
+  match_at: Size,
+  winner: Player,
+) -> Bool {
+  every at in 1..2 * line_count {
+    if at != match_at and place(before, at) is :open {
+      place(after, at) is :open or has_walked_on(after, match_at, at, winner)
+    }
+  }
+}
+
 // Whether this winner follows from the round before, and every other match is sound.
 spec fn only_awaits(pages: [Page], line_count: LineCount, match_at: Size, winner: Entry) -> Bool {
   follows(place(pages, 2 * match_at), place(pages, 2 * match_at + 1), :playing(winner))
@@ -244,6 +265,7 @@ fn advance(edit pages: Pages, line_count: LineCount, match_at: Size, winner: Ent
   spec was_due = only_awaits(before, line_count, match_at, winner)
   claim place(pages.current, match_at) == :playing(winner)
   claim keeps_taken_places(before, pages.current, line_count, but: none)
+  claim decides_only(before, pages.current, line_count, match_at, winner.player)
   claim pages.current.size == before.size and same_marks(pages, old pages)
   claim if was_due { is_sound(pages.current, line_count) }
 
@@ -257,14 +279,18 @@ fn advance(edit pages: Pages, line_count: LineCount, match_at: Size, winner: Ent
       entry == winner
     } else {
       place(pages.current, match_at) == :playing(winner)
+        and entry == Entry { player: winner.player, arrival: :walkover }
+        and leads_to(match_at / 2, at)
     }
 
     invariant keeps_taken_places(before, pages.current, line_count, but: none)
+    invariant decides_only(before, pages.current, line_count, match_at, winner.player)
     invariant if was_due { only_awaits(pages.current, line_count, at, entry) }
 
     set_place(edit pages, line_count, at, :playing(entry))
     if at == 1 or place(pages.current, at / 2) is not :open { return }
     if place(pages.current, opponent_place(at)) is not :withdrawn(_) { return }
+    proof if at != match_at { path_goes_on(match_at / 2, at) }
     at /= 2
     entry = Entry { player: winner.player, arrival: :walkover }
   }
@@ -301,6 +327,7 @@ pub fn record_result(
   }
 
   claim keeps_taken_places(before, pages.current, line_count, but: none)
+  claim decides_only(before, pages.current, line_count, meeting, winner)
   claim if is_sound(before, line_count) { is_sound(pages.current, line_count) }
   claim same_marks(pages, old pages)
 
@@ -343,7 +370,10 @@ pub fn withdraw(edit pages: Pages, line_count: LineCount, player: Player) -> Boo
   }
 
   claim if result and place(before, opponent_place(own)) is :playing(opponent) {
-    has_advanced(pages.current, own / 2, opponent.player, :walkover)
+    place(pages.current, own / 2) == :playing(Entry { player: opponent.player, arrival: :walkover })
+      and decides_only(before, pages.current, line_count, own / 2, opponent.player)
+  } else {
+    every at in 1..2 * line_count { at == own or place(pages.current, at) == place(before, at) }
   }
 
   claim keeps_taken_places(before, pages.current, line_count, but: own)
