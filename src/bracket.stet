@@ -3,7 +3,10 @@
 import ./page_file { Damaged }
 import ./pages { Page, Pages, same_marks }
 import ./roster as rosters { Roster }
-import ./sheet { Arrival, Entry, LineCount, Place, Player, first_text_page, place, set_place }
+import ./sheet {
+  Arrival, Entry, LineCount, Place, Player, first_text_page, has_any_text, has_text, keeps_texts,
+  place, same_texts, set_place,
+}
 
 part proofs/bracket
 
@@ -55,7 +58,7 @@ spec fn has_sound_lines(pages: [Page], line_count: LineCount) -> Bool {
 }
 
 pub spec fn is_sound(pages: [Page], line_count: LineCount) -> Bool {
-  first_text_page(line_count) < pages.size
+  has_any_text(pages, line_count)
     and has_sound_lines(pages, line_count)
     and every match_at in 1..line_count { is_sound_at(pages, match_at) }
 }
@@ -212,6 +215,16 @@ spec fn has_advanced(pages: [Page], match_at: Size, player: Player, arrival: Arr
   place(pages, match_at) is :playing(entry) and entry.player == player and entry.arrival == arrival
 }
 
+// Whether the winner of this match has this score, where "" is none.
+spec fn has_score(pages: [Page], line_count: LineCount, match_at: Size, score: Str) -> Bool {
+  place(pages, match_at) is :playing(entry)
+    and if score.is_empty() {
+      entry.score_at == 0
+    } else {
+      entry.score_at != 0 and has_text(pages, line_count, entry.score_at, score)
+    }
+}
+
 // Whether every place that was taken is still as it was, apart from the one at `but`.
 spec fn keeps_taken_places(
   before: [Page],
@@ -248,6 +261,7 @@ spec fn decides_only(
 // Whether this winner follows from the round before, and every other match is sound.
 spec fn only_awaits(pages: [Page], line_count: LineCount, match_at: Size, winner: Entry) -> Bool {
   follows(place(pages, 2 * match_at), place(pages, 2 * match_at + 1), :playing(winner))
+    and has_any_text(pages, line_count)
     and has_sound_lines(pages, line_count)
     and every other in 1..line_count { other == match_at or is_sound_at(pages, other) }
 }
@@ -266,13 +280,13 @@ fn advance(edit pages: Pages, line_count: LineCount, match_at: Size, winner: Ent
   claim place(pages.current, match_at) == :playing(winner)
   claim keeps_taken_places(before, pages.current, line_count, but: none)
   claim decides_only(before, pages.current, line_count, match_at, winner.player)
-  claim pages.current.size == before.size and same_marks(pages, old pages)
+  claim same_texts(before, pages.current, line_count) and same_marks(pages, old pages)
   claim if was_due { is_sound(pages.current, line_count) }
 
   var at = match_at, entry = winner
   loop {
     invariant 1 <= at <= match_at
-      and pages.current.size == before.size
+      and same_texts(before, pages.current, line_count)
       and same_marks(pages, old pages)
     invariant place(pages.current, at) is :open
     invariant if at == match_at {
@@ -328,6 +342,11 @@ pub fn record_result(
 
   claim keeps_taken_places(before, pages.current, line_count, but: none)
   claim decides_only(before, pages.current, line_count, meeting, winner)
+  claim keeps_texts(before, pages.current, line_count)
+  claim if result and is_sound(before, line_count) {
+    has_score(pages.current, line_count, meeting, score)
+  }
+
   claim if is_sound(before, line_count) { is_sound(pages.current, line_count) }
   claim same_marks(pages, old pages)
 
@@ -377,6 +396,7 @@ pub fn withdraw(edit pages: Pages, line_count: LineCount, player: Player) -> Boo
   }
 
   claim keeps_taken_places(before, pages.current, line_count, but: own)
+  claim same_texts(before, pages.current, line_count)
   claim if is_sound(before, line_count) { is_sound(pages.current, line_count) }
   claim same_marks(pages, old pages)
 

@@ -76,11 +76,13 @@ pub fn Roster.write(self, edit pages: Pages) {
 
 pub fn read(pages: [Page]) -> Roster {
   require not pages.is_empty()
-  claim if succeeds { sheet.first_text_page(result.line_count) < pages.size }
+  claim if succeeds { sheet.has_any_text(pages, result.line_count) }
 
   line_count = sheet.read_line_count(pages)
   var names = List<Text>(), position = u64(0)
   for line in 0..line_count {
+    invariant line == 0 or sheet.has_any_text(pages, line_count)
+
     name = sheet.text_at(pages, line_count, position)
       else fail Damaged { problem: "line {line + 1} has no name" }
     position += u64(name.size + 1)

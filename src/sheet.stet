@@ -75,9 +75,17 @@ pub fn place(pages: [Page], at: Size) -> Place {
   decode_place(page.load_le64(offset_of(at)), page.load_le64(offset_of(at) + 8))
 }
 
+// Whether the header and the pages of text are just as they were.
+pub spec fn same_texts(before: [Page], after: [Page], line_count: LineCount) -> Bool {
+  after.size == before.size and every number in 0..before.size {
+    0 < number < first_text_page(line_count) or after[number] == before[number]
+  }
+}
+
 pub fn set_place(edit pages: Pages, line_count: LineCount, at: Size, value: Place) {
   require at < 2 * line_count, first_text_page(line_count) <= pages.current.size
   claim pages.current.size == old pages.current.size and same_marks(pages, old pages)
+  claim same_texts(old pages.current, pages.current, line_count)
   claim place(pages.current, at) == value
   claim every other in 0..2 * line_count {
     other == at or place(pages.current, other) == place(old pages.current, other)
@@ -118,15 +126,90 @@ pub fn read_line_count(pages: [Page]) -> LineCount {
   line_count
 }
 
+// The texts count as one run of bytes, across their pages.
+spec fn text_byte(pages: [Page], line_count: LineCount, position: Int) -> u8? {
+  number = first_text_page(line_count) + position / page_capacity
+  if position >= 0 and number < pages.size { pages[number][position % page_capacity] } else { none }
+}
+
+// Whether these bytes, and then a line feed, are at this position.
+pub spec fn has_text(pages: [Page], line_count: LineCount, position: Int, text: [u8]) -> Bool {
+  text_byte(pages, line_count, position + text.size) == '\n'
+    and every at in position..position + text.size {
+      text_byte(pages, line_count, at) == text[at - position]
+    }
+}
+
+// Whether some text has been stored, so that the next won't be at position 0.
+pub spec fn has_any_text(pages: [Page], line_count: LineCount) -> Bool {
+  first = first_text_page(line_count)
+  first + 1 < pages.size or (first < pages.size and pages[first].has('\n'))
+}
+
+// Whether the header is as it was, and so is every byte up to the end of any text.
+pub spec fn keeps_texts(before: [Page], after: [Page], line_count: LineCount) -> Bool {
+  after.get(0) == before.get(0) and every end in 0..before.size * page_capacity {
+    if text_byte(before, line_count, end) == '\n' {
+      every at in 0..=end {
+        text_byte(after, line_count, at) == text_byte(before, line_count, at)
+      }
+    }
+  }
+}
+
+// Every name and score that could be read before still reads the same.
+pub proof fn texts_read_the_same(
+  before: [Page],
+  after: [Page],
+  line_count: LineCount,
+  position: u64,
+) {
+  require keeps_texts(before, after, line_count)
+  claim if text_at(before, line_count, position) is some(text) {
+    text_at(after, line_count, position) == text
+  } by {
+    if text_at(before, line_count, position) is some(found) {
+      text_is_kept(before, after, line_count, position, found)
+    }
+  }
+}
+
+proof fn text_is_kept(
+  before: [Page],
+  after: [Page],
+  line_count: LineCount,
+  position: u64,
+  text: [u8],
+) {
+  require keeps_texts(before, after, line_count), has_text(before, line_count, position, text)
+  claim has_text(after, line_count, position, text)
+}
+
+proof fn one_text_at(pages: [Page], line_count: LineCount, position: u64, one: [u8], other: [u8]) {
+  require has_text(pages, line_count, position, one), not one.has('\n')
+  require has_text(pages, line_count, position, other), not other.has('\n')
+  claim one == other
+
+  prove one.size == other.size
+  prove every i in 0..one.size { one[i] == other[i] } by {
+    prove text_byte(pages, line_count, position + i) == one[i]
+  }
+}
+
 // Adds a text that has no control characters, and returns its position.
 pub fn add_text(edit pages: Pages, line_count: LineCount, text: Str) -> Size {
   require first_text_page(line_count) < pages.current.size
   claim pages.current.size >= old pages.current.size and same_marks(pages, old pages)
   claim every at in 0..2 * line_count { place(pages.current, at) == place(old pages.current, at) }
+  claim has_text(pages.current, line_count, result, text)
+    and has_any_text(pages.current, line_count)
+  claim keeps_texts(old pages.current, pages.current, line_count)
+  claim if has_any_text(old pages.current, line_count) { result > 0 }
 
   last = pages.current.size - 1
   var page = copy pages.current[last]
-  used = page.find_or_end(0)
+  used = (page.find_last('\n') else -1) + 1
+  start = (last - first_text_page(line_count)) * page_capacity + used
   line = concat([text, "\n"])
   fitting = min(line.size, page_capacity - used)
   if fitting > 0 {
@@ -134,23 +217,68 @@ pub fn add_text(edit pages: Pages, line_count: LineCount, text: Str) -> Size {
     pages.write(last, page)
   }
 
-  for piece in line[fitting..].chunks(page_capacity) {
+  spec filled = pages.current
+  var done = fitting
+  while done < line.size {
+    invariant fitting <= done <= line.size and same_marks(pages, old pages)
+    invariant filled.is_prefix_of(pages.current)
+    invariant done == line.size or (pages.current.size - last) * page_capacity == used + done
+    invariant every at in start..start + done {
+      text_byte(pages.current, line_count, at) == line[at - start]
+    }
+
+    piece = line[done..].first_items(page_capacity)
     page = blank_page
     page[..piece.size].copy_from(piece)
     pages.append(page)
+    done += piece.size
   }
 
-  (last - first_text_page(line_count)) * page_capacity + used
+  start
 }
 
 // Returns none if there's no whole text at that position.
 pub fn text_at(pages: [Page], line_count: LineCount, position: u64) -> Text? {
+  claim result is none or has_any_text(pages, line_count)
+  claim if result is some(found) {
+    has_text(pages, line_count, position, found) and not found.bytes.has('\n')
+  }
+
+  claim every stored: Text {
+    if has_text(pages, line_count, position, stored) and not stored.bytes.has('\n') {
+      result == stored
+    }
+  }
+
   first = first_text_page(line_count) + Int(position / page_capacity)
   var text = List<u8>(), from = Int(position % page_capacity)
   for number in first..pages.size {
+    invariant 0 <= from < page_capacity
+    invariant position + text.size == (number - first_text_page(line_count)) * page_capacity + from
+    invariant not text.has('\n')
+    invariant every at in position..position + text.size {
+      text_byte(pages, line_count, at) == text[at - position]
+    }
+
     (piece, rest) = pages[number][from..].cut('\n')
     text.extend(piece)
-    if rest is not none { return text.into_text() }
+    if rest is not none {
+      prove has_text(pages, line_count, position, text) and not text.has('\n')
+      prove every stored: Text {
+        if has_text(pages, line_count, position, stored) and not stored.bytes.has('\n') {
+          stored.bytes == text
+        }
+      } by {
+        prove if has_text(pages, line_count, position, stored) and not stored.bytes.has('\n') {
+          stored.bytes == text
+        } by {
+          one_text_at(pages, line_count, position, stored.bytes, text)
+        }
+      }
+
+      return text.into_text()
+    }
+
     from = 0
   }
 

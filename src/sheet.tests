@@ -41,3 +41,11 @@ test "a bad header is reported" {
   expect read_line_count(pages) fails Damaged { problem: "its header gives it 6 lines" }
   expect read_line_count([blank_page]) fails Damaged { problem: "it has no draw's header" }
 }
+
+test "a new text goes after the last one, even if there's a gap before that" {
+  var pages = empty_sheet(2), page = blank_page
+  page[..8].copy_from("Ann\n\u{0}Bo\n")
+  pages.write(first_text_page(2), page)
+  expect add_text(edit pages, 2, "6-4") == 8
+  expect text_at(pages.current, 2, 5) == "Bo"
+}
