@@ -63,13 +63,44 @@ pub spec fn is_sound(pages: [Page], line_count: LineCount) -> Bool {
     and every match_at in 1..line_count { is_sound_at(pages, match_at) }
 }
 
+// What a place holds before any match is played, if just the first `count` lines have been filled
+// in.
+spec fn first_occupant(roster: Roster, count: Size, at: Size) -> Place {
+  line = at - roster.line_count
+  top = 2 * at - roster.line_count
+  if 0 <= line < min(count, roster.line_count) {
+    if roster.names[line].is_empty() {
+      :bye
+    } else {
+      :playing(Entry { player: u32(line), arrival: :drawn })
+    }
+  } else if line < 0 and 0 <= top < count and roster.names[top].is_empty() {
+    :playing(Entry { player: u32(top + 1), arrival: :bye })
+  } else if line < 0 and 0 <= top < count - 1 and roster.names[top + 1].is_empty() {
+    :playing(Entry { player: u32(top), arrival: :bye })
+  } else {
+    :open
+  }
+}
+
 // Makes a new draw on pages that have nothing yet. A player who has a bye advances at once.
 pub fn create(edit pages: Pages, roster: Roster) {
   claim same_marks(pages, old pages)
+  claim every at in 1..2 * roster.line_count {
+    place(pages.current, at) == first_occupant(roster, roster.line_count, at)
+  }
+
+  claim is_sound(pages.current, roster.line_count) by { new_draw_is_sound(pages.current, roster) }
 
   roster.write(edit pages)
   for line, name in roster.names {
+    invariant has_any_text(pages.current, roster.line_count) and same_marks(pages, old pages)
+    invariant every other in 1..2 * roster.line_count {
+      place(pages.current, other) == first_occupant(roster, line, other)
+    }
+
     at = roster.line_count + line
+    proof filling_a_line(roster, line)
     if name.is_empty() {
       set_place(edit pages, roster.line_count, at, :bye)
       advanced = Entry { player: u32(line ^ 1), arrival: :bye }

@@ -45,3 +45,17 @@ test "two players meet in the first match that both can reach" {
     }
   }
 }
+
+type Pairing = players | bye_above | bye_below
+
+test "any new draw loads, with the names that it was made from" (pairings: [Pairing; 8]) {
+  var lines = List.filled_by(each(2, 4, 16), line => "P{line}")
+  for pair, pairing in pairings[..lines.size / 2] {
+    if pairing != :players {
+      lines[2 * pair + if pairing == :bye_above { 0 } else { 1 }] = "bye"
+    }
+  }
+
+  list = lines.join("\n")
+  expect load(new_draw(list).current) == rosters.parse(list)
+}

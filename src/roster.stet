@@ -1,7 +1,7 @@
 // Who is on each line of the draw. It's fixed when the draw is made.
 import unicode
 import ./page_file { Damaged }
-import ./pages { Page, Pages }
+import ./pages { Page, Pages, same_marks }
 import ./sheet { LineCount, Player }
 
 // `names` has a name for each line, which is empty for a bye.
@@ -10,7 +10,11 @@ pub type Roster {
   pub readonly names: List<Text>,
   players: Map<Text, Player>,
 }
-  claim @names.size == @line_count
+  claim @names.size == @line_count and @line_count % 2 == 0
+  // A bye never meets a bye.
+  claim every pair in 0..@line_count / 2 {
+    not @names[2 * pair].is_empty() or not @names[2 * pair + 1].is_empty()
+  }
 
 pub data InvalidRoster { problem: Text }
 
@@ -33,6 +37,10 @@ fn Roster.of(take names: List<Text>) -> Roster {
   line_count = LineCount.of(names.size) else fail InvalidRoster { problem: "too many lines" }
   var players = Map<Text, Player>()
   for line, name in names {
+    invariant every pair in 0..line / 2 {
+      not names[2 * pair].is_empty() or not names[2 * pair + 1].is_empty()
+    }
+
     if name.is_empty() {
       if names[line ^ 1].is_empty() {
         fail InvalidRoster { problem: "lines {line + 1} and {line + 2} put a bye against a bye" }
@@ -70,6 +78,9 @@ pub fn Roster.find(self, name: Str) -> Player? { @players.get(unicode.name_key(n
 
 // Starts a sheet that has these names, on pages that have nothing yet.
 pub fn Roster.write(self, edit pages: Pages) {
+  claim sheet.has_any_text(pages.current, @line_count) and same_marks(pages, old pages)
+  claim every at in 0..2 * @line_count { sheet.place(pages.current, at) is :open }
+
   sheet.lay_out(edit pages, @line_count)
   for name in @names { _ = sheet.add_text(edit pages, @line_count, name) }
 }

@@ -101,6 +101,8 @@ pub fn set_place(edit pages: Pages, line_count: LineCount, at: Size, value: Plac
 // Adds the header, open places and an empty page of text to pages that have nothing yet.
 pub fn lay_out(edit pages: Pages, line_count: LineCount) {
   require pages.current.is_empty()
+  claim pages.current.size == first_text_page(line_count) + 1 and same_marks(pages, old pages)
+  claim every at in 0..2 * line_count { place(pages.current, at) is :open }
 
   var header = blank_page
   header[..signature.size].copy_from(signature)

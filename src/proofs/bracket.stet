@@ -83,3 +83,45 @@ proof fn meet_where_paths_join(
     if joint > 2 * match_at { paths_dont_fork(joint, 2 * match_at + 1, 2 * match_at) }
   }
 }
+
+// Filling in a line changes its own place, and its match's if it's a bye.
+proof fn filling_a_line(roster: Roster, line: Size) {
+  require line < roster.line_count
+
+  spec own = roster.line_count + line
+  claim (line ^ 1) == opponent_place(line) and (line ^ 1) < roster.line_count
+  claim every at in 1..2 * roster.line_count {
+    first_occupant(roster, line + 1, at)
+      == if at == own {
+        if roster.names[line].is_empty() {
+          :bye
+        } else {
+          :playing(Entry { player: u32(line), arrival: :drawn })
+        }
+      } else if at == own / 2 and roster.names[line].is_empty() {
+        :playing(Entry { player: u32(opponent_place(line)), arrival: :bye })
+      } else {
+        first_occupant(roster, line, at)
+      }
+  }
+
+  prove not roster.names[2 * (line / 2)].is_empty()
+    or not roster.names[2 * (line / 2) + 1].is_empty()
+}
+
+proof fn new_draw_is_sound(pages: [Page], roster: Roster) {
+  require has_any_text(pages, roster.line_count)
+  require every at in 1..2 * roster.line_count {
+    place(pages, at) == first_occupant(roster, roster.line_count, at)
+  }
+
+  claim is_sound(pages, roster.line_count)
+
+  line_count = roster.line_count
+  prove has_sound_lines(pages, line_count)
+  prove every at in 1..line_count / 2 { is_sound_at(pages, at) }
+  prove every at in line_count / 2..line_count { is_sound_at(pages, at) } by {
+    pair = at - line_count / 2
+    prove not roster.names[2 * pair].is_empty() or not roster.names[2 * pair + 1].is_empty()
+  }
+}
