@@ -179,6 +179,8 @@ spec fn is_at(pages: [Page], at: Size, player: Player) -> Bool {
 // The only match in which two different players can meet.
 pub fn meeting_match(line_count: LineCount, first: Player, second: Player) -> Size {
   require first < line_count, second < line_count
+  claim never panics
+  claim terminates
   claim 1 <= result < line_count
   claim if first != second {
     paths_join_at(line_count + first, line_count + second, result)
@@ -186,6 +188,7 @@ pub fn meeting_match(line_count: LineCount, first: Player, second: Player) -> Si
 
   var (one, other) = ((line_count + first) / 2, (line_count + second) / 2)
   while one != other {
+    decreases one + other
     invariant 1 <= one < line_count and 1 <= other < line_count
     invariant if first != second {
       every at: Size {
@@ -230,7 +233,7 @@ spec fn is_in_match(pages: [Page], match_at: Size, player: Player) -> Bool {
 }
 
 // Whether the sheet shows two players in a match that hasn't been decided.
-spec fn is_ready(pages: [Page], match_at: Size, first: Player, second: Player) -> Bool {
+pub spec fn is_ready(pages: [Page], match_at: Size, first: Player, second: Player) -> Bool {
   first != second
     and is_in_match(pages, match_at, first)
     and is_in_match(pages, match_at, second)
@@ -238,7 +241,7 @@ spec fn is_ready(pages: [Page], match_at: Size, first: Player, second: Player) -
 }
 
 // Whether the sheet shows a player at this place, with a match still to play.
-spec fn is_waiting(pages: [Page], at: Size, player: Player) -> Bool {
+pub spec fn is_waiting(pages: [Page], at: Size, player: Player) -> Bool {
   place(pages, at).has_playing(player) and place(pages, at / 2) is :open
 }
 
@@ -273,8 +276,7 @@ spec fn has_walked_on(pages: [Page], match_at: Size, at: Size, player: Player) -
   leads_to(match_at / 2, at) and place(pages, at) == :playing(Entry { player, arrival: :walkover })
 }
 
-// Whether every other match that was open still is, unless this match's winner had a walkover in
-// it.
+// Whether every other open match stays open, unless this one's winner has a walkover in it.
 spec fn decides_only(
   before: [Page],
   after: [Page],
@@ -289,6 +291,41 @@ spec fn decides_only(
   }
 }
 
+// Whether `after` is `before` with this result, the walkovers that follow from it, and nothing
+// else.
+pub spec fn is_result(
+  before: [Page],
+  after: [Page],
+  line_count: LineCount,
+  winner: Player,
+  loser: Player,
+  score: Str,
+) -> Bool {
+  (any match_at in 1..line_count {
+    is_ready(before, match_at, winner, loser)
+      and has_advanced(after, match_at, winner, :win)
+      and (has_score(after, line_count, match_at, score) or not is_sound(before, line_count))
+      and decides_only(before, after, line_count, match_at, winner)
+  })
+    and keeps_taken_places(before, after, line_count, but: none)
+    and keeps_texts(before, after, line_count)
+}
+
+// Whether `after` is `before` with the player at `own` withdrawn, the walkovers that follow from
+// that, and nothing else.
+pub spec fn is_withdrawal(before: [Page], after: [Page], line_count: LineCount, own: Size) -> Bool {
+  place(after, own) is :withdrawn(entry)
+    and place(before, own) == :playing(entry)
+    and keeps_taken_places(before, after, line_count, but: own)
+    and same_texts(before, after, line_count)
+    and if place(before, opponent_place(own)) is :playing(opponent) {
+      place(after, own / 2) == :playing(Entry { player: opponent.player, arrival: :walkover })
+        and decides_only(before, after, line_count, own / 2, opponent.player)
+    } else {
+      every at in 1..2 * line_count { at == own or place(after, at) == place(before, at) }
+    }
+}
+
 // Whether this winner follows from the round before, and every other match is sound.
 spec fn only_awaits(pages: [Page], line_count: LineCount, match_at: Size, winner: Entry) -> Bool {
   follows(place(pages, 2 * match_at), place(pages, 2 * match_at + 1), :playing(winner))
@@ -297,7 +334,7 @@ spec fn only_awaits(pages: [Page], line_count: LineCount, match_at: Size, winner
     and every other in 1..line_count { other == match_at or is_sound_at(pages, other) }
 }
 
-fn opponent_place(at: Size) -> Size {
+fn opponent_place(at: Size) -> Int {
   if at % 2 == 0 { at + 1 } else { at - 1 }
 }
 
@@ -367,15 +404,9 @@ pub fn record_result(
 
   claim if result {
     has_advanced(pages.current, meeting, winner, :win)
+      and is_result(before, pages.current, line_count, winner, loser, score)
   } else {
     pages.current == before
-  }
-
-  claim keeps_taken_places(before, pages.current, line_count, but: none)
-  claim decides_only(before, pages.current, line_count, meeting, winner)
-  claim keeps_texts(before, pages.current, line_count)
-  claim if result and is_sound(before, line_count) {
-    has_score(pages.current, line_count, meeting, score)
   }
 
   claim if is_sound(before, line_count) { is_sound(pages.current, line_count) }
@@ -414,20 +445,11 @@ pub fn withdraw(edit pages: Pages, line_count: LineCount, player: Player) -> Boo
   }
 
   claim if result {
-    place(pages.current, own) is :withdrawn(entry) and place(before, own) == :playing(entry)
+    is_withdrawal(before, pages.current, line_count, own)
   } else {
     pages.current == before
   }
 
-  claim if result and place(before, opponent_place(own)) is :playing(opponent) {
-    place(pages.current, own / 2) == :playing(Entry { player: opponent.player, arrival: :walkover })
-      and decides_only(before, pages.current, line_count, own / 2, opponent.player)
-  } else {
-    every at in 1..2 * line_count { at == own or place(pages.current, at) == place(before, at) }
-  }
-
-  claim keeps_taken_places(before, pages.current, line_count, but: own)
-  claim same_texts(before, pages.current, line_count)
   claim if is_sound(before, line_count) { is_sound(pages.current, line_count) }
   claim same_marks(pages, old pages)
 

@@ -1,6 +1,7 @@
 // A draw in its folder: the rules and the store put together.
 import io
-import ./bracket
+import ./bracket { is_ready, is_result, is_sound, is_waiting, is_withdrawal }
+import ./pages { same_marks }
 import ./roster as rosters { Roster }
 import ./sheet { Player }
 import ./store { Store, starts_from_file }
@@ -14,8 +15,16 @@ pub data NoDraw {}
 // A draw that's open for editing, in a transaction.
 pub type Draw { pub readonly roster: Roster, pub readonly store: Store }
   claim starts_from_file(@store)
+  // No edit or rollback can leave a draw that isn't sound, so none is committed.
+  claim is_sound(@store.pages.current, @roster.line_count)
+  claim every mark in @store.pages.marks { is_sound(mark.snapshot, @roster.line_count) }
 
 pub fn create(folder: Path, roster: Roster) {
+  // It never replaces a draw.
+  claim before Store.commit(made) {
+    made.stored.is_empty() and is_sound(made.pages.current, roster.line_count)
+  }
+
   store.create(folder)
   var opened = Store.open(folder)
 
@@ -26,6 +35,12 @@ pub fn create(folder: Path, roster: Roster) {
 }
 
 pub fn describe_committed(folder: Path) -> Text {
+  claim before wording.describe_draw(pages, roster) {
+    is_sound(pages, roster.line_count)
+      and last store.read_committed returned found
+      and found == pages
+  }
+
   pages = store.read_committed(folder) catch io.Error { reason: :missing, .. } { fail NoDraw {} }
   if pages.is_empty() { fail NoDraw {} }
   wording.describe_draw(pages, bracket.load(pages))
@@ -47,7 +62,21 @@ fn Draw.standing(self, player: Player) -> Text {
 
 // Enters a result, and says what came of it.
 pub fn Draw.enter_result(edit self, winner_name: Str, loser_name: Str, score: Str) -> Text {
-  claim if fails { @store.pages.current == old @store.pages.current }
+  spec before = old @store.pages.current
+  claim identical(@roster, old @roster) and same_marks(@store.pages, old @store.pages)
+  claim if fails { @store.pages.current == before }
+  claim if succeeds {
+    @roster.find(winner_name) is some(winner)
+      and @roster.find(loser_name) is some(loser)
+      and is_result(before, @store.pages.current, @roster.line_count, winner, loser, score)
+  }
+
+  // No fair result is refused.
+  claim if @roster.find(winner_name) is some(winner) and @roster.find(loser_name) is some(loser) {
+    every at in 1..@roster.line_count {
+      if is_ready(before, at, winner, loser) and rosters.is_printable(score) { succeeds }
+    }
+  }
 
   (winner, loser) = (@player(winner_name), @player(loser_name))
   if winner == loser {
@@ -70,7 +99,21 @@ pub fn Draw.enter_result(edit self, winner_name: Str, loser_name: Str, score: St
 
 // Withdraws a player, and says what came of it.
 pub fn Draw.withdraw(edit self, name: Str) -> Text {
-  claim if fails { @store.pages.current == old @store.pages.current }
+  spec before = old @store.pages.current
+  claim identical(@roster, old @roster) and same_marks(@store.pages, old @store.pages)
+  claim if fails { @store.pages.current == before }
+  claim if succeeds {
+    @roster.find(name) is some(player)
+      and any at in 2..2 * @roster.line_count { is_waiting(before, at, player) }
+  }
+
+  claim if @roster.find(name) is some(player) {
+    every at in 2..2 * @roster.line_count {
+      if is_waiting(before, at, player) {
+        succeeds and is_withdrawal(before, @store.pages.current, @roster.line_count, at)
+      }
+    }
+  }
 
   player = @player(name)
   if not bracket.withdraw(edit @store.pages, @roster.line_count, player) {

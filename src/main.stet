@@ -19,6 +19,9 @@ claim never uses files except [
 
 claim before Store.commit(_) { Store.commit never failed }
 
+// These two only commit a sound draw.
+claim never uses Store.commit except [draw.create, Draw.commit]
+
 // Keeps a tennis draw in FOLDER, safe from crashes.
 data Options { folder: cli.File, command: Command }
 

@@ -11,6 +11,15 @@ pub type Roster {
   players: Map<Text, Player>,
 }
   claim @names.size == @line_count and @line_count % 2 == 0
+  // `players` has each line that isn't a bye, by the key of its name.
+  claim every key, player in @players {
+    player < @line_count
+      and not @names[player].is_empty()
+      and unicode.name_key(@names[player]) == key
+  }
+  claim every line, name in @names {
+    name.is_empty() or @players.get(unicode.name_key(name)) == u32(line)
+  }
   // A bye never meets a bye.
   claim every pair in 0..@line_count / 2 {
     not @names[2 * pair].is_empty() or not @names[2 * pair + 1].is_empty()
@@ -37,6 +46,14 @@ fn Roster.of(take names: List<Text>) -> Roster {
   line_count = LineCount.of(names.size) else fail InvalidRoster { problem: "too many lines" }
   var players = Map<Text, Player>()
   for line, name in names {
+    invariant every key, player in players {
+      player < line and not names[player].is_empty() and unicode.name_key(names[player]) == key
+    }
+
+    invariant every done in 0..line {
+      names[done].is_empty() or players.get(unicode.name_key(names[done])) == u32(done)
+    }
+
     invariant every pair in 0..line / 2 {
       not names[2 * pair].is_empty() or not names[2 * pair + 1].is_empty()
     }
@@ -74,7 +91,18 @@ fn stored_name(line: Str) -> Text {
   if line.equals_no_case_ascii("bye") { "" } else { line }
 }
 
-pub fn Roster.find(self, name: Str) -> Player? { @players.get(unicode.name_key(name)) }
+// Whether this is the player's name, whatever its case, and however its accents were typed.
+pub spec fn Roster.is_named(self, player: Player, name: Str) -> Bool {
+  @names.get(player) is some(own)
+    and not own.is_empty()
+    and unicode.name_key(own) == unicode.name_key(name)
+}
+
+pub fn Roster.find(self, name: Str) -> Player? {
+  claim every player: Player { (result == player) == @is_named(player, name) }
+
+  @players.get(unicode.name_key(name))
+}
 
 // Starts a sheet that has these names, on pages that have nothing yet.
 pub fn Roster.write(self, edit pages: Pages) {

@@ -1,7 +1,7 @@
 // The commands of a session. A session is always in a transaction, and a commit starts the next.
 import shlex
 import ./draw { Draw, Refused }
-import ./pages { Pages, lists_changes }
+import ./pages { Pages, lists_changes, same_marks }
 import ./roster { is_printable }
 import ./store { Store }
 import ./wording
@@ -23,7 +23,10 @@ const help = """
 pub type Reply = say(Text) | nothing | quit
 
 pub fn run_line(edit draw: Draw, line: [u8]) -> Reply {
-  claim if fails Refused(_) { draw.store.pages.current == old draw.store.pages.current }
+  claim if fails Refused(_) {
+    draw.store.pages.current == old draw.store.pages.current
+      and same_marks(draw.store.pages, old draw.store.pages)
+  }
 
   // It says "committed" when it has stored every edit, and at no other time.
   claim if succeeds {
