@@ -57,6 +57,24 @@ pub proof fn goes_no_further(pages: [Page], line_count: LineCount, player: Playe
   }
 }
 
+// A player whose opponent has withdrawn has gone on, whichever of them got there first. Nobody gets
+// a walkover otherwise, or a win over someone who isn't there.
+pub proof fn walkovers_are_fair(pages: [Page], line_count: LineCount, player: Player, at: Size) {
+  require is_sound(pages, line_count),
+    2 <= at < 2 * line_count,
+    place(pages, at).has_playing(player)
+
+  spec opponent = place(pages, opponent_place(at))
+  spec outcome = place(pages, at / 2)
+  claim if opponent is :withdrawn(_) { is_at(pages, at / 2, player) }
+  claim if outcome.entry() is some(entry) {
+    (entry.arrival is :walkover) == (opponent is :withdrawn(_))
+      and (entry.arrival is :win) == (opponent is :playing(_))
+  }
+
+  prove is_sound_at(pages, at / 2)
+}
+
 // Two players can only face each other where their paths join.
 proof fn meet_where_paths_join(
   pages: [Page],
