@@ -28,6 +28,20 @@ test "a sheet that the rules couldn't have made is reported" {
   expect load(pages.current) fails Damaged { .. }
 }
 
+test "a final can't go to a bye, or to a player who's drawn into it" {
+  var pages = new_draw("Ann\nBo")
+  set_place(edit pages, 2, 1, each(Place.bye, Place.playing(Entry { player: 0, arrival: :drawn })))
+  expect load(pages.current) fails Damaged {
+    problem: "a match doesn't follow from the round before it",
+  }
+}
+
+test "stored names that no list could have given are reported" {
+  var pages = copy new_draw("Ann\nAnd").current
+  pages[first_text_page(2)][6] = 'n'
+  expect load(pages) fails Damaged { problem: "Ann is in the draw twice" }
+}
+
 test "a score that isn't among the texts is reported" {
   var pages = new_draw("Ann\nBo")
   set_place(edit pages, 2, 1, :playing(Entry { player: 0, arrival: :win, score_at: 100 }))

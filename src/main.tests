@@ -1,4 +1,6 @@
 // These tests run the real main on a simulated machine.
+import codec
+import sha256
 import server/scenarios {
   CommandResult, check_all_or_nothing, check_concurrent, power_loss, read_file_bytes, run_command,
   start_command, becomes_true, write_file,
@@ -57,13 +59,45 @@ test "new never replaces a draw, and makes none from a bad list" with scenarios 
   })
 }
 
-test "a damaged draw isn't shown" with scenarios {
+test "a damaged draw isn't shown, edited or replaced" with scenarios {
   with_draw(() => {
     var damaged = stored_pages()
     damaged[5000] ^= 1
     write_file("cup/pages", damaged)
-    expect run_command("cup show")
+    command = each("show", "result Bo Cy", "withdraw Bo", "session", "new")
+    expect run_command("cup {command}", input: entrants)
       == failed(3, "the draw is damaged: page 1 doesn't match its checksum")
+    expect stored_pages() == damaged
+  })
+}
+
+test "a draw that has lost a whole page is reported, though its checksums match" with scenarios {
+  with_draw(() => {
+    expect run_session_of(growing_session()).exit_code == 0
+    damaged = stored_pages()[..3 * page_file.page_size]
+    write_file("cup/pages", damaged)
+    expect run_command("cup {each("show", "withdraw Gus")}")
+      == failed(3, "the draw is damaged: a score can't be read")
+    expect stored_pages() == damaged
+  })
+}
+
+test "a folder whose first commit never happened has no draw" with scenarios {
+  with_machine(() => {
+    write_file("cup/pages", "")
+    expect run_command("cup {each("show", "withdraw Bo", "session")}")
+      == failed(2, "there's no draw in that folder")
+    expect run_command("cup new", input: entrants) == printed("made a draw of 8 lines")
+  })
+}
+
+// The claims read a sheet with the code's own layout, so they'd all hold if that changed. The draws
+// that people have already made would not.
+test "the layout of the page file stays the same" with scenarios {
+  with_draw(() => {
+    expect run_session_of("result Bo Cy 6-4 6-3\nwithdraw Ed\ncommit\n").exit_code == 0
+    expect codec.hex(sha256.sha256(stored_pages()))
+      == "f8b6f492ec2ec097dc68ab1c947306ad827749345f3b2e91b9f18353ede11038"
   })
 }
 
@@ -217,6 +251,13 @@ test "a script stops at its first refusal, and commits nothing more" with scenar
     ended = run_session_of("savepoint mark\nwithdraw Bo\n{line}\ncommit\n")
     expect ended.exit_code == 1 and ended.stderr == "draw: line 3: {reason}\n"
     expect stored_pages() == before
+  })
+}
+
+test "a line that isn't text is refused" with scenarios {
+  with_draw(() => {
+    expect run_command("cup session", input: [0xff, '\n'])
+      == failed(1, "line 1: the line isn't UTF-8")
   })
 }
 
