@@ -94,7 +94,6 @@ pub fn create(edit pages: Pages, roster: Roster) {
 
   roster.write(edit pages)
   for line, name in roster.names {
-    invariant has_any_text(pages.current, roster.line_count) and same_marks(pages, old pages)
     invariant every other in 1..2 * roster.line_count {
       place(pages.current, other) == first_occupant(roster, line, other)
     }
@@ -366,7 +365,6 @@ fn advance(edit pages: Pages, line_count: LineCount, match_at: Size, winner: Ent
     }
 
     invariant keeps_taken_places(before, pages.current, line_count, but: none)
-    invariant decides_only(before, pages.current, line_count, match_at, winner.player)
     invariant if was_due { only_awaits(pages.current, line_count, at, entry) }
 
     set_place(edit pages, line_count, at, :playing(entry))

@@ -138,7 +138,6 @@ fn Undo.apply(self, edit pages: List<Page>, earlier: ProofOnly<List<Page>>) -> L
   var restored = List<Size>()
   pages.truncate(@page_count)
   for number, page in @originals {
-    invariant pages.size == earlier.size
     invariant every other in 0..earlier.size {
       pages[other] == if _rest.has(other) { (old pages)[other] } else { earlier[other] }
     }

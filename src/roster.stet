@@ -46,14 +46,6 @@ fn Roster.of(take names: List<Text>) -> Roster {
   line_count = LineCount.of(names.size) else fail InvalidRoster { problem: "too many lines" }
   var players = Map<Text, Player>()
   for line, name in names {
-    invariant every key, player in players {
-      player < line and not names[player].is_empty() and unicode.name_key(names[player]) == key
-    }
-
-    invariant every done in 0..line {
-      names[done].is_empty() or players.get(unicode.name_key(names[done])) == u32(done)
-    }
-
     invariant every pair in 0..line / 2 {
       not names[2 * pair].is_empty() or not names[2 * pair + 1].is_empty()
     }

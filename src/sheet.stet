@@ -169,32 +169,6 @@ pub proof fn texts_read_the_same(
   require keeps_texts(before, after, line_count)
   claim if text_at(before, line_count, position) is some(text) {
     text_at(after, line_count, position) == text
-  } by {
-    if text_at(before, line_count, position) is some(found) {
-      text_is_kept(before, after, line_count, position, found)
-    }
-  }
-}
-
-proof fn text_is_kept(
-  before: [Page],
-  after: [Page],
-  line_count: LineCount,
-  position: u64,
-  text: [u8],
-) {
-  require keeps_texts(before, after, line_count), has_text(before, line_count, position, text)
-  claim has_text(after, line_count, position, text)
-}
-
-proof fn one_text_at(pages: [Page], line_count: LineCount, position: u64, one: [u8], other: [u8]) {
-  require has_text(pages, line_count, position, one), not one.has('\n')
-  require has_text(pages, line_count, position, other), not other.has('\n')
-  claim one == other
-
-  prove one.size == other.size
-  prove every i in 0..one.size { one[i] == other[i] } by {
-    prove text_byte(pages, line_count, position + i) == one[i]
   }
 }
 
@@ -219,11 +193,8 @@ pub fn add_text(edit pages: Pages, line_count: LineCount, text: Str) -> Size {
     pages.write(last, page)
   }
 
-  spec filled = pages.current
   var done = fitting
   while done < line.size {
-    invariant fitting <= done <= line.size and same_marks(pages, old pages)
-    invariant filled.is_prefix_of(pages.current)
     invariant done == line.size or (pages.current.size - last) * page_capacity == used + done
     invariant every at in start..start + done {
       text_byte(pages.current, line_count, at) == line[at - start]
@@ -255,9 +226,7 @@ pub fn text_at(pages: [Page], line_count: LineCount, position: u64) -> Text? {
   first = first_text_page(line_count) + Int(position / page_capacity)
   var text = List<u8>(), from = Int(position % page_capacity)
   for number in first..pages.size {
-    invariant 0 <= from < page_capacity
     invariant position + text.size == (number - first_text_page(line_count)) * page_capacity + from
-    invariant not text.has('\n')
     invariant every at in position..position + text.size {
       text_byte(pages, line_count, at) == text[at - position]
     }
@@ -266,17 +235,6 @@ pub fn text_at(pages: [Page], line_count: LineCount, position: u64) -> Text? {
     text.extend(piece)
     if rest is not none {
       prove has_text(pages, line_count, position, text) and not text.has('\n')
-      prove every stored: Text {
-        if has_text(pages, line_count, position, stored) and not stored.bytes.has('\n') {
-          stored.bytes == text
-        }
-      } by {
-        prove if has_text(pages, line_count, position, stored) and not stored.bytes.has('\n') {
-          stored.bytes == text
-        } by {
-          one_text_at(pages, line_count, position, stored.bytes, text)
-        }
-      }
 
       return text.into_text()
     }

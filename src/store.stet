@@ -231,11 +231,7 @@ fn write_changes(folder: io.Folder, undo: Undo, current: [Page]) {
 
   file = lock_to_write(folder)
   folder.save("journal", journal.encode(undo))
-  for number, _ in undo.originals {
-    invariant every other, _ in undo.originals { _rest.has(other) or is_written(other) }
-
-    write_page(file, number, current[number])
-  }
+  for number, _ in undo.originals { write_page(file, number, current[number]) }
 
   for number in undo.page_count..current.size {
     invariant every other in 0..number {

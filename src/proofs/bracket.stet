@@ -38,8 +38,6 @@ proof fn came_all_the_way(pages: [Page], line_count: LineCount, player: Player, 
         paths_dont_fork(line_count + player, from, earlier)
       }
     }
-  } else {
-    prove is_sound_line(pages, line_count, at - line_count)
   }
 }
 
@@ -71,8 +69,6 @@ pub proof fn walkovers_are_fair(pages: [Page], line_count: LineCount, player: Pl
     (entry.arrival is :walkover) == (opponent is :withdrawn(_))
       and (entry.arrival is :win) == (opponent is :playing(_))
   }
-
-  prove is_sound_at(pages, at / 2)
 }
 
 // Two players can only face each other where their paths join.
@@ -122,9 +118,6 @@ proof fn filling_a_line(roster: Roster, line: Size) {
         first_occupant(roster, line, at)
       }
   }
-
-  prove not roster.names[2 * (line / 2)].is_empty()
-    or not roster.names[2 * (line / 2) + 1].is_empty()
 }
 
 proof fn new_draw_is_sound(pages: [Page], roster: Roster) {
@@ -136,8 +129,6 @@ proof fn new_draw_is_sound(pages: [Page], roster: Roster) {
   claim is_sound(pages, roster.line_count)
 
   line_count = roster.line_count
-  prove has_sound_lines(pages, line_count)
-  prove every at in 1..line_count / 2 { is_sound_at(pages, at) }
   prove every at in line_count / 2..line_count { is_sound_at(pages, at) } by {
     pair = at - line_count / 2
     prove not roster.names[2 * pair].is_empty() or not roster.names[2 * pair + 1].is_empty()
