@@ -40,26 +40,54 @@ that finds a journal first puts the old contents back. So never delete a journal
 a whole folder, while nobody is editing it.
 
 In src/, pages.stet has the savepoints, store.stet the commit and recovery, sheet.stet the layout
-and bracket.stet the rules. Loading a draw of 262,144 players takes about 50 ms.
+and bracket.stet the rules, whose lemmas are in src/proofs/. Loading a draw of 262,144 players takes
+about 50 ms.
 
 ## What's proved
 - **Savepoints.** Going back to a savepoint makes every page what it was when that mark was set,
-  however marks were nested or released. Earlier marks still stand for the same pages.
-- **The journal.** What a commit puts in the journal leads back to the pages that the transaction
-  began with, and decodes as it was encoded. A commit overwrites a page only after saving a journal
-  that has it, and removes the journal only after a sync that follows its last write.
-- **Results.** A result is accepted only if the pages show both players in the same undecided match,
-  and neither has withdrawn. The winner then advances.
-- **Withdrawals.** A withdrawal advances an opponent who's already in the match. After any result or
-  withdrawal, each match's winner came from that match and hadn't withdrawn there, and no walkover
-  is still owed. That's checked as a draw is loaded, and proved to be kept by each edit.
-- **No overwriting.** No result or withdrawal changes who won a decided match, and a session's
-  command that's refused changes no page.
+  however marks were nested or released. The pages that it lists as restored are exactly those of
+  the mark's pages that had changed, and pages added since are dropped. Earlier marks still stand
+  for the same pages. A plain `rollback` returns to the pages last read from the file or committed.
+- **Loading.** The pages that are loaded are the file's bytes, and each matches its checksum, if
+  nothing writes the file meanwhile. They're read under a lock, and only once the folder has been
+  synced and any journal undone.
+- **Commits.** A commit that succeeds has written every page that's new or different, each at its
+  own position. It overwrites a page only under an exclusive lock, and after saving a journal that
+  leads back to the last commit and decodes as it was encoded. It removes the journal only after a
+  sync that follows its last write.
+- **Recovery.** It writes every page of the journal and no other, cuts the file to its old size and
+  syncs it, all before it removes the journal.
+- **Reports.** A session answers "committed" just when it has committed all its edits. `new`,
+  `result` and `withdraw` report success only after their commit.
+- **Results.** A result with a printable score is accepted exactly when the pages show the two named
+  players in the same undecided match, and neither has withdrawn. The winner advances, and the score
+  is stored with that match.
+- **Withdrawals.** A withdrawal is accepted exactly when the named player has a match left to play.
+  The opponent advances, at once or on reaching that match. A player who has withdrawn or lost is in
+  no later round.
+- **Nothing else changes.** An edit decides no match but its own, and the walkovers that its winner
+  is then owed. It never changes who won a decided match, a stored name or an earlier score. A
+  session's command that's refused changes no page and no savepoint. `new` only commits to a store
+  that has no pages.
+- **Sound draws.** In a sound draw each player starts on their own line, each match's winner came
+  from that match and hadn't withdrawn there, and no bye or walkover is still owed. A new draw is
+  sound, every edit and rollback keeps it so, and no other kind is committed or shown.
+
+The proofs about files cover which calls are made, with what, and in which order. They don't model
+a crash, a disk or another process. The proofs about the draw read it with the code's own layout.
+
+## What's checked at run time
+Each command checks the draw as it loads it: the checksums, the header, the names, the scores and
+that it's sound. Recovery checks the journal's checksum. A failure is reported as damage.
 
 ## What's only tested
 - That a kill, a power cut or a failing disk leaves the last commit whole, even during recovery. A
   simulated disk fails at each file operation, and test/kill.sh kills the real program.
-- Making a draw, finding a player by name, finding their place and their match (so that every fair
-  result is accepted), scores, and all that's printed. Random sessions are compared with a model.
-- That a rollback rewrites no page but those changed since its mark.
-- That commands which run at once take turns, and that damaged files are reported.
+- That the locks make commands which run at once take turns, and keep `show` from seeing half of a
+  commit.
+- That damaged files are reported, that all that's committed loads again, and that the page file's
+  layout stays the same.
+- Reading the list of players, and that its names read back from a new draw.
+- Which edit the words of a command ask for, and the wording of all that's printed. Random sessions
+  are compared with a model.
+- That a commit doesn't write a page whose change was rolled back.

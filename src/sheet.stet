@@ -235,7 +235,6 @@ pub fn text_at(pages: [Page], line_count: LineCount, position: u64) -> Text? {
     text.extend(piece)
     if rest is not none {
       prove has_text(pages, line_count, position, text) and not text.has('\n')
-
       return text.into_text()
     }
 
