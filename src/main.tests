@@ -290,6 +290,23 @@ test "at a terminal, a session goes on after a refusal, and others see only its 
   })
 }
 
+test "a session doesn't commit into a backup that was restored meanwhile" with scenarios {
+  with_draw(() => {
+    backup = stored_pages()
+    expect run_command("cup result Bo Cy 6-4 6-3").exit_code == 0
+    referee = start_command("cup session", has_terminal: true)
+    referee.type_text("result Ann Bo\n")
+    expect becomes_true(1s, () => referee.terminal_output().contains("Ann is in the final"))
+
+    write_file("cup/pages", backup)
+    referee.type_text("commit\nquit\n")
+    expect referee.wait_for_exit(1m) == 3
+    expect referee.terminal_output()
+      .contains("draw: the draw was replaced while it was open, so these edits weren't stored")
+    expect stored_pages() == backup
+  })
+}
+
 // This overwrites two pages and adds a third.
 fn growing_session() -> Text {
   "withdraw Di\nsavepoint mark\nwithdraw Gus\nrollback to mark\nresult Bo Cy {"6".repeat(5000)}\ncommit\n"
