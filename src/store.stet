@@ -159,6 +159,14 @@ pub fn Store.open(path: Path) -> Store {
   Store { stored: proof_only(pages.current), pages, folder, editor_lock }
 }
 
+// Whether this file has been read since the latest lock, and had just these pages.
+spec fn is_seen_to_hold(file: io.File, pages: [Page]) -> Bool {
+  (after io.File.lock(_) returned _ { read_pages returned _ })
+    and last read_pages(seen) returned found
+    and seen.handle == file.handle
+    and found == pages
+}
+
 // Makes the transaction durable, and starts the next. After a failure the store has to be opened
 // again, since only recovery can tell whether the commit took effect.
 pub fn Store.commit(edit self) {
@@ -167,6 +175,10 @@ pub fn Store.commit(edit self) {
   claim @stored == if succeeds { @pages.current } else { old @stored }
 
   claim if succeeds { write_changes returned _ or @pages.current == old @stored }
+
+  // No lock stops a copy from being put in the file's place, and a page only makes sense among
+  // those that the transaction started from.
+  claim before write_page(file, _, _) { is_seen_to_hold(file, old @stored) }
 
   // Every page that's new or different is written, with what the transaction has for it.
   claim before write_page(_, number, page) { (old @pages.current).get(number) == page }
