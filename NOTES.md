@@ -32,4 +32,6 @@
   terminal, the session goes on.
 - One editor has the draw at a time, and a session counts until it ends. Another waits five seconds
   and then gives up. `show` works meanwhile, and prints the last commit.
+- If the page file is replaced or damaged while a session is open, a commit that has edits is
+  refused, and the session ends and leaves the file alone.
 - `new` never replaces a draw.

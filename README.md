@@ -30,14 +30,15 @@ That stores Ann's win, and not the withdrawal. Nothing in a session is stored un
 |-|-|
 | 1 | An edit or a list was refused, or a session ended with edits that weren't committed |
 | 2 | The command line is wrong, or the folder has no draw |
-| 3 | The draw is busy or damaged, or reading or writing failed. `show` tells whether a commit that was under way took effect |
+| 3 | The draw is busy or damaged, it was replaced during a session, or reading or writing failed. `show` tells whether a commit that was under way took effect |
 
 ## How it's stored
 `pages` has 4,096-byte pages, each with a checksum. A command loads and checks all of them, and a
-transaction's edits and savepoints stay in memory. A commit saves the old contents of the changed
-pages in `journal`, overwrites just those pages, syncs them, and removes the journal. Any command
-that finds a journal first puts the old contents back. So never delete a journal, and copy a draw as
-a whole folder, while nobody is editing it.
+transaction's edits and savepoints stay in memory. A commit reads the file again to see that it
+hasn't changed. Then it saves the old contents of the changed pages in `journal`, overwrites just
+those pages, syncs them, and removes the journal. Any command that finds a journal first puts the
+old contents back. So never delete a journal, and copy a draw as a whole folder, while nobody is
+editing it.
 
 In src/, pages.stet has the savepoints, store.stet the commit and recovery, sheet.stet the layout
 and bracket.stet the rules, whose lemmas are in src/proofs/. Loading a draw of 262,144 players takes
@@ -52,9 +53,9 @@ about 50 ms.
   nothing writes the file meanwhile. They're read under a lock, and only once the folder has been
   synced and any journal undone.
 - **Commits.** A commit that succeeds has written every page that's new or different, each at its
-  own position. It overwrites a page only under an exclusive lock, and after saving a journal that
-  leads back to the last commit and decodes as it was encoded. It removes the journal only after a
-  sync that follows its last write.
+  own position. It overwrites a page only under an exclusive lock, after seeing that the file still
+  holds the last commit, and after saving a journal that leads back to that commit and decodes as it
+  was encoded. It removes the journal only after a sync that follows its last write.
 - **Recovery.** It writes every page of the journal and no other, cuts the file to its old size and
   syncs it, all before it removes the journal.
 - **Reports.** A session answers "committed" just when it has committed all its edits. `new`,

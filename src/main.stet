@@ -6,7 +6,7 @@ import ./draw { Draw, NoDraw, Refused }
 import ./page_file { Damaged }
 import ./roster { InvalidRoster }
 import ./session
-import ./store { Busy, Store }
+import ./store { Busy, Replaced, Store }
 
 // Only the store changes files, and it isn't used again after a commit has failed.
 claim never uses files except [
@@ -110,6 +110,8 @@ fn main() -> u8 {
       InvalidRoster(invalid) => report(1, invalid.problem)
       NoDraw(_) => report(2, "there's no draw in that folder")
       Busy(_) => report(3, "the draw is busy: someone else is editing it")
+      Replaced(_) =>
+        report(3, "the draw was replaced while it was open, so these edits weren't stored")
       Damaged(damage) => report(3, "the draw is damaged: {damage.problem}")
       io.Error(error) => report(3, error.unquoted())
     }

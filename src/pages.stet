@@ -25,6 +25,18 @@ pub spec fn undoes(undo: Undo, later: [Page], earlier: [Page]) -> Bool {
     })
 }
 
+// Whether this turns `later` back into `earlier`, for pages that come from outside the transaction.
+pub fn Undo.leads_back(self, later: [Page], earlier: [Page]) -> Bool {
+  claim result == undoes(self, later, earlier)
+
+  if earlier.size != @page_count or later.size < @page_count { return false }
+  for number, page in earlier {
+    if page != (@originals.get(number) else later[number]) { return false }
+  }
+
+  @originals.all((number, _) => number < @page_count)
+}
+
 // Whether `numbers` has just those pages of `earlier` that are different in `later`, each once.
 pub spec fn lists_changes(numbers: [Size], earlier: [Page], later: [Page]) -> Bool {
   (every number: Size {

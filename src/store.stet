@@ -29,6 +29,9 @@ pub spec fn starts_from_file(store: Store) -> Bool { store.pages.marks[0].snapsh
 // Another editor has the store open.
 pub data Busy {}
 
+// The page file is no longer the one that the transaction started from.
+pub data Replaced {}
+
 // Makes an empty store, unless the folder has one already.
 pub fn create(path: Path) {
   io.make_folders(path)
@@ -179,6 +182,7 @@ pub fn Store.commit(edit self) {
   // No lock stops a copy from being put in the file's place, and a page only makes sense among
   // those that the transaction started from.
   claim before write_page(file, _, _) { is_seen_to_hold(file, old @stored) }
+  claim if fails Replaced(_) { last read_pages returned found and found != old @stored }
 
   // Every page that's new or different is written, with what the transaction has for it.
   claim before write_page(_, number, page) { (old @pages.current).get(number) == page }
@@ -242,6 +246,7 @@ fn write_changes(folder: io.Folder, undo: Undo, current: [Page]) {
   }
 
   file = lock_to_write(folder)
+  if not undo.leads_back(current, read_pages(file)) { fail Replaced {} }
   folder.save("journal", journal.encode(undo))
   for number, _ in undo.originals { write_page(file, number, current[number]) }
 

@@ -55,9 +55,11 @@ test "a commit doesn't write a page whose change was rolled back" {
   store.pages.write(1, [9; page_capacity])
   _ = store.pages.roll_back_to(1)
 
-  Fs.files["draw/pages"][page_size] = 77  // Writing page 1 would put this back.
+  earlier = Disk.write_at.calls.size
   store.commit()
-  expect Fs.files["draw/pages"][0] == 4 and Fs.files["draw/pages"][page_size] == 77
+  page_writes = Disk.write_at.calls[earlier..].filter(call => call.args.data.size == page_size)
+  expect page_writes.map(call => call.args.at) == [0]
+  expect read_committed("draw") == filled([4, 2, 3])
 }
 
 test "a reader doesn't see an open transaction, and a second editor is kept out" {
@@ -152,4 +154,25 @@ test "a commit goes to the store that was opened, even if another has taken its 
   store.commit()
   expect read_committed("draw") == filled([1, 2, 3])
   expect read_committed("moved") == filled([1, 9, 3])
+}
+
+test "a commit leaves alone a file that has been cut short or damaged since it was read" {
+  first_commit()
+  var store = Store.open("draw")
+  store.pages.write(1, [9; page_capacity])
+  var damaged = copy Fs.files["draw/pages"]
+  match each(0..3) {
+    0 => damaged.truncate(each(0..3) * page_size)
+    1 => damaged.truncate(each(0..3) * page_size + 100)
+    else => damaged[each(0..3) * page_size] ^= 1
+  }
+
+  io.save("draw/pages", damaged)
+  if damaged.size < 3 * page_size and damaged.size % page_size == 0 {
+    expect store.commit() fails Replaced {}
+  } else {
+    expect store.commit() fails Damaged { .. }
+  }
+
+  expect Fs.files["draw/pages"] == damaged and io.list_names("draw") == ["pages"]
 }
