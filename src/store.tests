@@ -176,3 +176,52 @@ test "a commit leaves alone a file that has been cut short or damaged since it w
 
   expect Fs.files["draw/pages"] == damaged and io.list_names("draw") == ["pages"]
 }
+
+// There are few of each, so that two files often have pages in common.
+type Fill = u8 where it < 3
+type Fills = List<Fill> where 1 <= it.size <= 3
+
+fn commit_pages(path: Path, wanted: [Page]) {
+  create(path)
+  var store = Store.open(path)
+  for number, page in wanted {
+    if number == store.pages.current.size {
+      store.pages.append(page)
+    } else if page != store.pages.current[number] {
+      store.pages.write(number, page)
+    }
+  }
+
+  store.commit()
+}
+
+test "recovery only changes a file that the interrupted commit could have left" (
+  start: Fills?,
+  changes: Fills,
+  other: Fills,
+) {
+  before = filled(start else [])
+  after = filled(changes) + before[min(changes.size, before.size)..]
+  if after == before { return }
+  commit_pages("draw", before)
+  FileControl.remove_in.answer_next(:failed(:denied))
+  expect commit_pages("draw", after) fails io.Error { .. }
+
+  copied = filled(other)
+  commit_pages("other", copied)
+  io.copy_file("other/pages", "draw/pages")
+
+  // A crash may leave anything in the pages that a commit adds, so those only count in the first.
+  telling = if before.is_empty() { copied.size } else { before.size }
+  var could_be_left = copied.size >= before.size
+  for number, page in copied.first_items(telling) {
+    if before.get(number) != page and after.get(number) != page { could_be_left = false }
+  }
+
+  if could_be_left {
+    expect read_committed("draw") == before
+  } else {
+    expect read_committed("draw") fails Damaged { .. }
+    expect Fs.files["draw/pages"] == Fs.files["other/pages"] and Fs.files.has("draw/journal")
+  }
+}
