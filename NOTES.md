@@ -18,6 +18,7 @@
 5. When a player withdraws, the opponent advances, and the player who withdrew never does.
 6. An edit that's refused changes nothing, and no edit overwrites a match that's been decided.
 7. A damaged draw is reported, and never shown or edited as if it were sound.
+8. Neither a commit nor a recovery mixes its pages with those of another copy of the draw.
 
 ## Other rules
 - Names match whatever their case, and however their accents were typed. Two players can't share

@@ -37,8 +37,12 @@ That stores Ann's win, and not the withdrawal. Nothing in a session is stored un
 transaction's edits and savepoints stay in memory. A commit reads the file again to see that it
 hasn't changed. Then it saves the old contents of the changed pages in `journal`, overwrites just
 those pages, syncs them, and removes the journal. Any command that finds a journal first puts the
-old contents back. So never delete a journal, and copy a draw as a whole folder, while nobody is
+old contents back. So don't delete a journal, and copy a draw as a whole folder, while nobody is
 editing it.
+
+To restore a backup, move the folder aside and copy the backup to its name. If you copy it into a
+folder that has a journal, commands say that the journal belongs to another copy, and change
+nothing. Only then delete the journal, to keep the backup.
 
 In src/, pages.stet has the savepoints, store.stet the commit and recovery, sheet.stet the layout
 and bracket.stet the rules, whose lemmas are in src/proofs/. Loading a draw of 262,144 players takes
@@ -79,7 +83,8 @@ a crash, a disk or another process. The proofs about the draw read it with the c
 
 ## What's checked at run time
 Each command checks the draw as it loads it: the checksums, the header, the names, the scores and
-that it's sound. Recovery checks the journal's checksum. A failure is reported as damage.
+that it's sound. Recovery checks the journal's checksum, and that the page file isn't another copy's.
+A failure is reported as damage.
 
 ## What's only tested
 - That a kill, a power cut or a failing disk leaves the last commit whole, even during recovery. A
@@ -88,6 +93,7 @@ that it's sound. Recovery checks the journal's checksum. A failure is reported a
   commit.
 - That damaged files are reported, that all that's committed loads again, and that the page file's
   layout stays the same.
+- That recovery tells the journal's own page file from another copy.
 - Reading the list of players, and that its names read back from a new draw.
 - Which edit the words of a command ask for, and the wording of all that's printed. Random sessions
   are compared with a model.

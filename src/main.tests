@@ -6,7 +6,7 @@ import server/scenarios {
   start_command, becomes_true, write_file,
 }
 import ./journal
-import ./pages { Undo, blank_page }
+import ./pages { Page, Undo, blank_page }
 
 const entrants = "Ann\nbye\nBo\nCy\nDi\nEd\nFlo Ray\nGus\n"
 
@@ -386,18 +386,23 @@ test "of two runs that make the same draw at once, one wins" with scenarios {
   )
 }
 
+// The stored pages, without their checksums.
+fn stored_contents() -> List<Page> {
+  stored_pages().chunks(page_file.page_size).map(block => {
+    var page = blank_page
+    page.copy_from(block[..page.size])
+    page
+  })
+}
+
 test "a command can run while another is recovering" (first: Concurrent, second: Concurrent)
     with scenarios {
   with_draw(() => {
     // This is what a crash leaves just before a commit would have removed its journal.
-    page_count = stored_pages().size / page_file.page_size
-    var places = blank_page
-    places.copy_from(stored_pages()[page_file.page_size..][..places.size])
+    before = stored_contents()
     expect run_command("cup withdraw Gus").exit_code == 0
-    write_file("cup/journal", journal.encode(Undo {
-      page_count,
-      originals: Map.of_pairs([(1, places)]),
-    }))
+    undo = Undo { page_count: before.size, originals: Map.of_pairs([(1, before[1])]) }
+    write_file("cup/journal", journal.encode(undo, stored_contents()))
 
     check_concurrent(first.arguments, second.arguments, reads: ["cup show"], busy: ["is busy"])
   })

@@ -9,7 +9,7 @@ pub const page_size = page_capacity + 4
 // What's on disk isn't something that this program could have left there.
 pub data Damaged { problem: Text }
 
-fn checksum(number: Size, contents: [u8]) -> u32 {
+pub fn checksum(number: Size, contents: [u8]) -> u32 {
   crc.crc32c(crc.crc32c(0, u64(number).le_bytes()), contents)
 }
 
@@ -44,7 +44,7 @@ pub fn write_page(file: io.File, number: Size, page: Page) {
   file.write_at(number * page_size, block)
 }
 
-fn read_page(file: io.File, number: Size) -> Page {
+pub fn read_page(file: io.File, number: Size) -> Page {
   claim every contents: List<u8> {
     if succeeds and io.holds(file.name, contents) { has_page(contents, number, result) }
   }

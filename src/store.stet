@@ -7,8 +7,8 @@
 // There are two locks. An editor holds the folder's for as long as it runs. The page file's is held
 // only to load or to commit, so others can read while a transaction is open.
 import io
-import ./journal
-import ./page_file { Damaged, page_size, read_pages, write_page }
+import ./journal { Journal }
+import ./page_file { Damaged, page_size, read_page, read_pages, write_page }
 import ./pages { Page, Pages, Undo, undoes }
 
 // This is long enough for a queue of single commands, but not for a referee's open session.
@@ -95,7 +95,7 @@ fn lock_to_write(folder: io.Folder) -> io.File {
 fn recover(folder: io.Folder, file: io.File) {
   claim before restore(_, undo) {
     any io.Folder.read(_, name, _) returned saved {
-      name == "journal" and journal.decode(saved) == undo
+      name == "journal" and journal.decode(saved)?.undo == undo
     }
   }
 
@@ -113,9 +113,27 @@ fn recover(folder: io.Folder, file: io.File) {
   saved = folder.read("journal") catch io.Error { reason: :missing, .. } { return }
 
   // The journal only gets its name once it's whole, so a crash can't explain a bad one.
-  undo = journal.decode(saved) else fail Damaged { problem: "the journal can't be read" }
-  restore(file, undo)
+  found = journal.decode(saved) else fail Damaged { problem: "the journal can't be read" }
+  if is_another_copy(file, found) {
+    fail Damaged { problem: "the journal belongs to another copy of the draw" }
+  }
+
+  restore(file, found.undo)
   folder.remove("journal")
+}
+
+// Whether the file has a whole page that the journal's commit neither found there nor wrote.
+fn is_another_copy(file: io.File, found: Journal) -> Bool {
+  // After a power cut, a page that was being added can show what the disk held earlier. So those
+  // only count in the first commit, which has no other pages to go by, and no draw to lose.
+  count = if found.undo.page_count > 0 { found.undo.page_count } else { file.size() / page_size }
+  for number in 0..count {
+    // The crash may have torn it, or left it unreadable until it's written again.
+    page = read_page(file, number) catch _ { continue }
+    if not found.knows(number, page) { return true }
+  }
+
+  false
 }
 
 spec fn is_written(number: Size) -> Bool { write_page(number: number) returned _ }
@@ -215,7 +233,7 @@ fn write_changes(folder: io.Folder, undo: Undo, current: [Page]) {
   // A page is only overwritten once a saved journal can put it back, or cut it off.
   claim before write_page(_, number, page) {
     (any io.Folder.save(_, name, saved, _, durable) returned _ {
-      name == "journal" and durable and saved == journal.encode(undo)
+      name == "journal" and durable and saved == journal.encode(undo, current)
     })
       and is_due(undo, number)
       and page == current[number]
@@ -247,7 +265,7 @@ fn write_changes(folder: io.Folder, undo: Undo, current: [Page]) {
 
   file = lock_to_write(folder)
   if not undo.leads_back(current, read_pages(file)) { fail Replaced {} }
-  folder.save("journal", journal.encode(undo))
+  folder.save("journal", journal.encode(undo, current))
   for number, _ in undo.originals { write_page(file, number, current[number]) }
 
   for number in undo.page_count..current.size {

@@ -1,3 +1,5 @@
+import bytes
+import crc
 import system { FakeDisk }
 import ./pages { page_capacity }
 
@@ -34,7 +36,7 @@ fn second_commit_succeeds() -> Bool {
 // Leaves a journal, and a page file that's partly overwritten.
 fn leave_interrupted_commit() {
   undo = Undo { page_count: 3, originals: Map.of_pairs([(0, [1; page_capacity])]) }
-  io.save("draw/journal", journal.encode(undo))
+  io.save("draw/journal", journal.encode(undo, filled([4, 2, 3, 6])))
   file = io.open_to_write("draw/pages")
   write_page(file, 0, [4; page_capacity])
   file.add("half a page")
@@ -108,7 +110,7 @@ test "recovery puts back a page that was overwritten" {
 test "a power cut can't take back a commit that a reader has seen" {
   first_commit()
   undo = Undo { page_count: 3, originals: Map.of_pairs([(0, [1; page_capacity])]) }
-  io.save("draw/journal", journal.encode(undo))
+  io.save("draw/journal", journal.encode(undo, filled([4, 2, 3])))
   folder = io.Folder.open_to_edit("draw")
   file = lock_to_write(folder)
   write_page(file, 0, [4; page_capacity])
@@ -126,6 +128,33 @@ test "a power cut can't take back a commit that a reader has seen" {
   expect seen == filled([4, 2, 3])
   Disk.restart(each(0..4))
   expect read_committed("draw") == seen
+}
+
+test "recovery cuts off an added page that shows what the disk held earlier" {
+  first_commit()
+  leave_interrupted_commit()
+  write_page(io.open_to_write("draw/pages"), 3, [7; page_capacity])
+  expect read_committed("draw") == filled([1, 2, 3])
+}
+
+test "a page that the disk can't read isn't taken for another copy's" {
+  first_commit()
+  leave_interrupted_commit()
+  folder = io.Folder.open_to_edit("draw")
+  found = journal.decode(folder.read("journal")) else panic("it has just been saved")
+  Disk.read_at.answer_next(:failed(:other))
+  expect not is_another_copy(lock_to_write(folder), found)
+  expect read_committed("draw") == filled([1, 2, 3])
+}
+
+test "a journal of the first version, which was just an Undo, is still recovered" {
+  first_commit()
+  leave_interrupted_commit()
+  var saved =
+    bytes.encode(Undo { page_count: 3, originals: Map.of_pairs([(0, [1; page_capacity])]) })
+  saved.put_le32(crc.crc32c(0, saved))
+  io.save("draw/journal", saved)
+  expect read_committed("draw") == filled([1, 2, 3])
 }
 
 test "a damaged journal is reported, and kept" {
