@@ -14,5 +14,18 @@ awk -v players=$players -v marks=$marks 'BEGIN {
     }
 }' > edits
 
-{ cat edits; echo commit; } | timeout 10 "$PROGRAM" cup session > /dev/null
-[ "$("$PROGRAM" cup show | tail -n 1)" = 'champion: P1' ]
+# Runs the edits and then standard input on a copy of the draw, commits, and checks the champion.
+expect_champion() {
+  rm -rf trial
+  cp -R cup trial
+  { cat edits -; echo commit; } | timeout 10 "$PROGRAM" trial session > /dev/null
+  [ "$("$PROGRAM" trial show | tail -n 1)" = "champion: $1" ]
+}
+
+# These are all the ways to get rid of savepoints, at once or one at a time.
+expect_champion P1 < /dev/null
+echo 'release mark1' | expect_champion P1
+seq -f 'release mark%g' $marks -1 1 | expect_champion P1
+echo 'rollback' | expect_champion '?'
+echo 'rollback to mark1' | expect_champion '?'
+seq -f 'rollback to mark%g' $marks -1 1 | expect_champion '?'
