@@ -125,19 +125,36 @@ pub fn Pages.find_savepoint(self, name: Str) -> Size? {
 }
 
 // Adds a later undo to the one before it. Where both have a page, the earlier contents win.
-fn Undo.absorb(edit self, later: Undo) {
+fn Undo.absorb(edit self, take later: Undo) {
+  proved require every number, _ in later.originals { number < later.page_count }
   claim @page_count == old @page_count
   claim every number: Size {
     @originals.get(number)
       == if (old @originals).has(number) or number >= @page_count {
         (old @originals).get(number)
       } else {
-        later.originals.get(number)
+        (old later).originals.get(number)
       }
   }
 
-  for number, page in later.originals {
-    if number < @page_count and not @originals.has(number) { @originals[number] = page }
+  // Only the smaller is copied, or a page would be copied again for each savepoint before it.
+  if later.originals.size <= @originals.size {
+    for number, page in later.originals {
+      if number < @page_count and not @originals.has(number) { @originals[number] = page }
+    }
+  } else {
+    var merged = take later.originals
+    for added in @page_count..later.page_count {
+      invariant every number: Size {
+        merged.get(number)
+          == if @page_count <= number < added { none } else { (old later).originals.get(number) }
+      }
+
+      _ = merged.swap_remove(added)
+    }
+
+    for number, page in @originals { merged[number] = page }
+    @originals = merged
   }
 }
 
