@@ -5,6 +5,11 @@ test "a list gives each line a name or a bye" {
   expect roster.find("Ann") is none and roster.find("") is none and roster.find("bye") is none
 }
 
+test "two halves of a list can be joined, though each file starts with a byte-order mark" {
+  roster = parse("\u{feff}Ann\r\nBo\r\n" + "\u{feff}{each("Cy\r\nbye", "bye\r\nCy")}\r\n")
+  expect roster.find("Cy") is not none and roster.names.has("")
+}
+
 test "a list that can't be a draw is refused" {
   expect parse(each("", "Ann")) fails InvalidRoster { problem: "a draw needs at least two players" }
   expect parse("Ann\nBo\nCy") fails InvalidRoster {
