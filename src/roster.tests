@@ -10,6 +10,25 @@ test "two halves of a list can be joined, though each file starts with a byte-or
   expect roster.find("Cy") is not none and roster.names.has("")
 }
 
+table Padding     | text: Str {
+  space           | " "
+  tab             | "\t"
+  no_break_space  | "\u{a0}"
+  line_feed       | "\n"
+  windows_line    | "\r\n"
+  byte_order_mark | "\u{feff}"
+}
+
+test "whatever pads the lines of a list, it gives the same draw" (gaps: [List<Padding>; 8]) {
+  padding = gaps.map(gap => gap.map(piece => piece.text).join(""))
+  var list = ""
+  for line, name in ["Ann Lee", "bye", "Zoé", "Cy"] {
+    list.add("{padding[2 * line]}{name}{padding[2 * line + 1]}\n")
+  }
+
+  expect parse(list).names == ["Ann Lee", "", "Zoé", "Cy"]
+}
+
 test "a list that can't be a draw is refused" {
   expect parse(each("", "Ann")) fails InvalidRoster { problem: "a draw needs at least two players" }
   expect parse("Ann\nBo\nCy") fails InvalidRoster {
