@@ -23,8 +23,8 @@
 ## Other rules
 - Names match whatever their case, and however their accents were typed. Two players can't share
   one, and nobody can be named "bye". A name, a score or a savepoint can't have a control character.
-- In the list of players, blank lines and the spaces around a name don't count. A bye can't meet a
-  bye. The program never reorders the list, or adds byes to it.
+- In the list of players, blank lines, byte-order marks and the spaces around a name don't count. A
+  bye can't meet a bye. The program never reorders the list, or adds byes to it.
 - A score is optional free text, and isn't checked against the rules of tennis.
 - A player who has lost, has withdrawn or is the champion can't withdraw. If both players in a match
   drop out, the second has already advanced, and so withdraws from the next round.

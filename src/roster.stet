@@ -75,7 +75,9 @@ fn Roster.of(take names: List<Text>) -> Roster {
 
 // Reads a list that has a name, or the word bye, on each line. Blank lines don't count.
 pub fn parse(list: Str) -> Roster {
-  lines = list.trim_prefix("\u{feff}").lines().map(line => unicode.trim(line))
+  // A list that was joined from several files can have a byte-order mark from each.
+  unmarked = list.replace("\u{feff}", "")
+  lines = unmarked.lines().map(line => unicode.trim(line))
   Roster.of(lines.filter(line => not line.is_empty()).map(line => stored_name(line)))
 }
 
