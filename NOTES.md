@@ -7,6 +7,18 @@
   withdrawal is recorded at once, and whoever reaches that match later gets a walkover.
 - "Before a page changes, its old contents go into the journal" is taken to be about the page in the
   draw's file. A transaction's edits and savepoints stay in memory, and reach that file at commit.
+- "The stored draw shows both players have reached that match" is taken to include a session's own
+  edits. So a session can enter a match and the next round's before it commits either.
+- A page file that's cut to nothing looks like a `new` that never finished. It's reported as "no
+  draw" and not as damage, and `new` may use the folder. Should it count as damage? Then `new` would
+  have to make the file whole before giving it its name.
+- If a draw's folder is renamed during a session, commits follow it, and don't go to another folder
+  that has taken its name. Should they be refused instead?
+- A name has to be typed with the same spaces and apostrophes as in the list, and Turkish İ and ı
+  don't match i and I. Otherwise the edit is refused. Should matching be looser? Then names that are
+  different in a stored draw could clash.
+- A session reads quotes as a shell does, even in a score. So `ret'd (Bo's knee)` is stored without
+  its apostrophes, unless it's in double quotes. Should the score be taken just as it's typed?
 
 ## Rules that must always hold
 1. Going back to a savepoint puts every page back as it stood at that mark, and keeps what I did

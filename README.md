@@ -78,13 +78,14 @@ about 50 ms.
   from that match and hadn't withdrawn there, and no bye or walkover is still owed. A new draw is
   sound, every edit and rollback keeps it so, and no other kind is committed or shown.
 
-The proofs about files cover which calls are made, with what, and in which order. They don't model
-a crash, a disk or another process. The proofs about the draw read it with the code's own layout.
+The proofs about files cover which calls are made, with what, and in which order. They don't model a
+crash, a disk or another process, and nothing stops a program that ignores the locks from replacing
+the file in the middle of a commit. The proofs about the draw read it with the code's own layout.
 
 ## What's checked at run time
 Each command checks the draw as it loads it: the checksums, the header, the names, the scores and
-that it's sound. Recovery checks the journal's checksum, and that the page file isn't another copy's.
-A failure is reported as damage.
+that it's sound. Recovery checks the journal's checksum, and that the page file isn't another
+copy's. A failure is reported as damage.
 
 ## What's only tested
 - That a kill, a power cut or a failing disk leaves the last commit whole, even during recovery. A
@@ -95,6 +96,7 @@ A failure is reported as damage.
   layout stays the same.
 - That recovery tells the journal's own page file from another copy.
 - Reading the list of players, and that its names read back from a new draw.
-- Which edit the words of a command ask for, and the wording of all that's printed. Random sessions
-  are compared with a model.
-- That a commit doesn't write a page whose change was rolled back.
+- Which edit or savepoint the words of a command ask for, and the wording of all that's printed,
+  including the draw that `show` prints. Random sessions are compared with a model.
+- That a commit doesn't write a page whose change was rolled back, and that many savepoints don't
+  make a commit or a rollback slow.

@@ -13,7 +13,7 @@ pub const blank_page: Page = [0; page_capacity]
 // those that have changed since.
 pub data Undo { page_count: Size, originals: Map<Size, Page> = Map() }
 
-pub Undo is Bytes { is_saved = true }  // It's what the rollback journal holds.
+pub Undo is Bytes { is_saved = true }  // The rollback journal holds one.
 
 // Whether `undo` turns `later` back into `earlier`.
 pub spec fn undoes(undo: Undo, later: [Page], earlier: [Page]) -> Bool {
