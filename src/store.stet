@@ -15,10 +15,12 @@ import ./pages { Page, Pages, Undo, undoes }
 const editor_wait = 5s
 
 // The folder is held open, so that a commit can't land in another that has since taken its name.
-// `stored` is the pages as they were last read from the file, or committed to it.
+// `path` is the name that it was opened by. `stored` is the pages as they were last read from the
+// file, or committed to it.
 pub type Store {
   pub pages: Pages,
   pub readonly stored: ProofOnly<List<Page>>,
+  path: Path,
   folder: io.Folder,
   editor_lock: io.Lock,
 }
@@ -167,6 +169,7 @@ pub fn Store.open(path: Path) -> Store {
   // No other editor can commit once the pages have been read.
   claim before load(_) { io.Folder.lock(shared: false) returned _ }
   claim if succeeds { last read_pages returned found and found == result.stored }
+  claim if succeeds { result.path.bytes == path.bytes }
   claim if succeeds {
     result.pages.current == result.stored
       and result.pages.marks.size == 1
@@ -177,7 +180,7 @@ pub fn Store.open(path: Path) -> Store {
   editor_lock = folder.lock(editor_wait) catch io.Error { reason: :busy, .. } { fail Busy {} }
 
   pages = Pages(load(folder))
-  Store { stored: proof_only(pages.current), pages, folder, editor_lock }
+  Store { stored: proof_only(pages.current), pages, path, folder, editor_lock }
 }
 
 // Whether this file has been read since the latest lock, and had just these pages.
@@ -188,6 +191,16 @@ spec fn is_seen_to_hold(file: io.File, pages: [Page]) -> Bool {
     and found == pages
 }
 
+// Whether this path has been looked up, and led to this open folder.
+spec fn is_seen_at(path: Path, folder: io.Folder) -> Bool {
+  (last io.stat(asked) returned some(named)
+    and asked.bytes == path.bytes
+    and last io.Folder.stat(held, within) returned some(opened)
+    and held.handle == folder.handle
+    and within.is_empty()
+    and named.is_same_file(opened))
+}
+
 // Makes the transaction durable, and starts the next. After a failure the store has to be opened
 // again, since only recovery can tell whether the commit took effect.
 pub fn Store.commit(edit self) {
@@ -196,6 +209,9 @@ pub fn Store.commit(edit self) {
   claim @stored == if succeeds { @pages.current } else { old @stored }
 
   claim if succeeds { write_changes returned _ or @pages.current == old @stored }
+
+  // Edits only go to the folder that has the store's name as the commit begins.
+  claim before write_changes(folder, _, _) { is_seen_at(old @path, folder) }
 
   // No lock stops a copy from being put in the file's place, and a page only makes sense among
   // those that the transaction started from.

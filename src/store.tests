@@ -185,6 +185,53 @@ test "a commit goes to the store that was opened, even if another has taken its 
   expect read_committed("moved") == filled([1, 9, 3])
 }
 
+table Spot | path: Path {
+  given    | "draw"
+  aside    | "aside"
+  spare    | "spare"
+}
+
+// A step is skipped if there's no folder at `from`, or if `to` is taken.
+type Shuffle = move(from: Spot, to: Spot) | duplicate(from: Spot, to: Spot) | delete(Spot)
+
+test "wherever folders are moved, a commit goes to the one that was opened, by its name, or to none" (
+  steps: List<Shuffle>,
+  has_edit: Bool,
+) {
+  first_commit()
+  var store = Store.open("draw"), opened_at: Spot? = :given
+  if has_edit { store.pages.write(1, [9; page_capacity]) }
+  for step in steps {
+    match step {
+      :move(from, to) => if io.exists(from.path) and not io.exists(to.path) {
+        io.rename(from.path, to.path)
+        if opened_at == from { opened_at = to }
+      }
+      :duplicate(from, to) => if io.exists(from.path) and not io.exists(to.path) {
+        io.make_folders(to.path)
+        io.copy_file("{from.path}/pages", "{to.path}/pages")
+      }
+      :delete(spot) => {
+        io.remove_tree(spot.path)
+        if opened_at == spot { opened_at = none }
+      }
+    }
+  }
+
+  var expected = copy Fs.files
+  if not has_edit {
+    store.commit()
+  } else if opened_at == :given {
+    store.commit()
+    expect read_committed("draw") == filled([1, 9, 3])
+    expected["draw/pages"] = Fs.files["draw/pages"]
+  } else {
+    expect store.commit() fails Replaced {}
+  }
+
+  expect Fs.files == expected
+}
+
 test "a commit leaves alone a file that has been cut short or damaged since it was read" {
   first_commit()
   var store = Store.open("draw")
