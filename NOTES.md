@@ -12,8 +12,6 @@
 - A page file that's cut to nothing looks like a `new` that never finished. It's reported as "no
   draw" and not as damage, and `new` may use the folder. Should it count as damage? Then `new` would
   have to make the file whole before giving it its name.
-- If a draw's folder is renamed during a session, commits follow it, and don't go to another folder
-  that has taken its name. Should they be refused instead?
 - A name has to be typed with the same spaces and apostrophes as in the list, and Turkish İ and ı
   don't match i and I. Otherwise the edit is refused. Should matching be looser? Then names that are
   different in a stored draw could clash.
@@ -31,6 +29,8 @@
 6. An edit that's refused changes nothing, and no edit overwrites a match that's been decided.
 7. A damaged draw is reported, and never shown or edited as if it were sound.
 8. Neither a commit nor a recovery mixes its pages with those of another copy of the draw.
+9. When it says "committed", the edits are in the draw that had the folder's name as the commit
+   began.
 
 ## Other rules
 - Names match whatever their case, and however their accents were typed. Two players can't share
@@ -47,4 +47,7 @@
   and then gives up. `show` works meanwhile, and prints the last commit.
 - If the page file is replaced or damaged while a session is open, a commit that has edits is
   refused, and the session ends and leaves the file alone.
+- So is one whose folder's name, as given on the command line, no longer leads to the folder that
+  was opened, even if it leads to an identical copy or to nothing. Neither folder changes. A folder
+  that was moved away and back, or that the name reaches by a link, commits as usual.
 - `new` never replaces a draw.

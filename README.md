@@ -30,7 +30,7 @@ That stores Ann's win, and not the withdrawal. Nothing in a session is stored un
 |-|-|
 | 1 | An edit or a list was refused, or a session ended with edits that weren't committed |
 | 2 | The command line is wrong, or the folder has no draw |
-| 3 | The draw is busy or damaged, it was replaced during a session, or reading or writing failed. `show` tells whether a commit that was under way took effect |
+| 3 | The draw is busy or damaged, it was moved or replaced during a session, or reading or writing failed. `show` tells whether a commit that was under way took effect |
 
 ## How it's stored
 `pages` has 4,096-byte pages, each with a checksum. A command loads and checks all of them, and a
@@ -40,9 +40,10 @@ those pages, syncs them, and removes the journal. Any command that finds a journ
 old contents back. So don't delete a journal, and copy a draw as a whole folder, while nobody is
 editing it.
 
-To restore a backup, move the folder aside and copy the backup to its name. If you copy it into a
-folder that has a journal, commands say that the journal belongs to another copy, and change
-nothing. Only then delete the journal, to keep the backup.
+To restore a backup, move the folder aside and copy the backup to its name. A session that's still
+open then refuses to commit its edits. If you copy the backup into a folder that has a journal,
+commands say that the journal belongs to another copy, and change nothing. Only then delete the
+journal, to keep the backup.
 
 In src/, pages.stet has the savepoints, store.stet the commit and recovery, sheet.stet the layout
 and bracket.stet the rules, whose lemmas are in src/proofs/. Loading a draw of 262,144 players takes
@@ -59,7 +60,8 @@ about 50 ms.
 - **Commits.** A commit that succeeds has written every page that's new or different, each at its
   own position. It overwrites a page only under an exclusive lock, after seeing that the file still
   holds the last commit, and after saving a journal that leads back to that commit and decodes as it
-  was encoded. It removes the journal only after a sync that follows its last write.
+  was encoded. It removes the journal only after a sync that follows its last write. It writes
+  nothing until it has seen that the folder's name still leads to the folder that was opened.
 - **Recovery.** It writes every page of the journal and no other, cuts the file to its old size and
   syncs it, all before it removes the journal.
 - **Reports.** A session answers "committed" just when it has committed all its edits. `new`,
@@ -80,7 +82,8 @@ about 50 ms.
 
 The proofs about files cover which calls are made, with what, and in which order. They don't model a
 crash, a disk or another process, and nothing stops a program that ignores the locks from replacing
-the file in the middle of a commit. The proofs about the draw read it with the code's own layout.
+the file or moving the folder in the middle of a commit. The proofs about the draw read it with the
+code's own layout.
 
 ## What's checked at run time
 Each command checks the draw as it loads it: the checksums, the header, the names, the scores and
@@ -95,6 +98,7 @@ copy's. A failure is reported as damage.
 - That damaged files are reported, that all that's committed loads again, and that the page file's
   layout stays the same.
 - That recovery tells the journal's own page file from another copy.
+- That a folder which was moved away and back again still commits.
 - Reading the list of players, and that its names read back from a new draw.
 - Which edit or savepoint the words of a command ask for, and the wording of all that's printed,
   including the draw that `show` prints. Random sessions are compared with a model.

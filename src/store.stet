@@ -31,7 +31,7 @@ pub spec fn starts_from_file(store: Store) -> Bool { store.pages.marks[0].snapsh
 // Another editor has the store open.
 pub data Busy {}
 
-// The page file is no longer the one that the transaction started from.
+// The folder or its page file is no longer the one that the transaction started from.
 pub data Replaced {}
 
 // Makes an empty store, unless the folder has one already.
@@ -201,6 +201,12 @@ spec fn is_seen_at(path: Path, folder: io.Folder) -> Bool {
     and named.is_same_file(opened))
 }
 
+fn leads_to(path: Path, folder: io.Folder) -> Bool {
+  // A path that was opened can only turn invalid by running into a loop of links.
+  found = io.stat(path) catch io.Error { reason: :invalid, .. } { none }
+  found is some(named) and folder.stat() is some(opened) and named.is_same_file(opened)
+}
+
 // Makes the transaction durable, and starts the next. After a failure the store has to be opened
 // again, since only recovery can tell whether the commit took effect.
 pub fn Store.commit(edit self) {
@@ -216,7 +222,9 @@ pub fn Store.commit(edit self) {
   // No lock stops a copy from being put in the file's place, and a page only makes sense among
   // those that the transaction started from.
   claim before write_page(file, _, _) { is_seen_to_hold(file, old @stored) }
-  claim if fails Replaced(_) { last read_pages returned found and found != old @stored }
+  claim if fails Replaced(_) {
+    not is_seen_at(old @path, @folder) or (last read_pages returned found and found != old @stored)
+  }
 
   // Every page that's new or different is written, with what the transaction has for it.
   claim before write_page(_, number, page) { (old @pages.current).get(number) == page }
@@ -233,6 +241,7 @@ pub fn Store.commit(edit self) {
 
   if @pages.has_edits() {
     undo = @pages.prepare_commit()
+    if not leads_to(@path, @folder) { fail Replaced {} }
     write_changes(@folder, undo, @pages.current)
   }
 

@@ -174,15 +174,15 @@ test "a journal isn't applied to a page file that has lost pages" {
   }
 }
 
-test "a commit goes to the store that was opened, even if another has taken its name" {
+test "a commit is refused if an identical store has taken its name" {
   first_commit()
   var store = Store.open("draw")
   store.pages.write(1, [9; page_capacity])
   io.rename("draw", "moved")
   first_commit()
-  store.commit()
+  expect store.commit() fails Replaced {}
   expect read_committed("draw") == filled([1, 2, 3])
-  expect read_committed("moved") == filled([1, 9, 3])
+  expect read_committed("moved") == filled([1, 2, 3])
 }
 
 table Spot | path: Path {
