@@ -243,6 +243,7 @@ test "a script stops at its first refusal, and commits nothing more" with scenar
       ("rollback mark", "that isn't a command, or has the wrong words (try help)"),
       ("withdraw Flo Ray", "that isn't a command, or has the wrong words (try help)"),
       ("savepoint ''", "a savepoint needs a name that can be printed"),
+      ("result Di Ed '6-4\t6-3'", "the score has a control character"),
       (
         "withdraw O'Neil",
         "a quote is left open (put double quotes around a name that has an apostrophe)",
@@ -251,6 +252,32 @@ test "a script stops at its first refusal, and commits nothing more" with scenar
     ended = run_session_of("savepoint mark\nwithdraw Bo\n{line}\ncommit\n")
     expect ended.exit_code == 1 and ended.stderr == "draw: line 3: {reason}\n"
     expect stored_pages() == before
+  })
+}
+
+test "a session stores a score as it was typed" with scenarios {
+  with_draw(() => {
+    (typed, stored) = each(
+      ("6-4 2-0 ret'd (Di's knee)", "6-4 2-0 ret'd (Di's knee)"),
+      (" 6-1 \t 3-0 ret'd ", "6-1 3-0 ret'd"),
+      (`"7-5  7-5"`, "7-5  7-5"),
+      ("'6-2 6-2'", "6-2 6-2"),
+      (`"7-6" 6-0 court 1\2 "rain"`, `"7-6" 6-0 court 1\2 "rain"`),
+      (`" ret'd "`, " ret'd "),
+      (`"6-4'`, `"6-4'`),
+      ("'", "'"),
+      (`6-4\`, `6-4\`),
+    )
+    expect run_session_of("result Bo Cy {typed}\ncommit\n")
+      == printed("Bo beat Cy {stored}\nBo is in the semifinals\ncommitted")
+    expect run_command("cup show").stdout.contains("  Bo beat Cy {stored}\n")
+  })
+}
+
+test "the result command keeps the quotes and spaces that its arguments have" with scenarios {
+  with_draw(() => {
+    expect run_command(`cup result Bo Cy '"6-4  6-3"'`)
+      == printed("Bo beat Cy \"6-4  6-3\"\nBo is in the semifinals")
   })
 }
 
