@@ -157,3 +157,75 @@ test "sessions on small draws agree with the model" (seed: u64, rounds: Rounds) 
 test "a long session on a draw whose places fill several pages agrees with the model" {
   play(each(1, 2), 256, 1000)
 }
+
+// These are the characters that mean something to a shell, and a few that don't.
+table Symbol   | text: Str {
+  digit        | "6"
+  accented     | "é"
+  space        | " "
+  tab          | "\t"
+  no_break     | "\u{a0}"
+  single_quote | "'"
+  double_quote | "\""
+  backslash    | "\\"
+  dollar       | "$"
+  hash         | "#"
+  control      | "\r"
+}
+
+fn spell(symbols: [Symbol]) -> Text { symbols.map(symbol => symbol.text).join("") }
+
+// The score that the rest of a line stands for, or none if it's to be refused.
+fn expected_score(rest: [Symbol]) -> Text? {
+  first = rest.find_where(symbol => symbol is not :space | :tab) else return ""
+  last = rest.find_last_where(symbol => symbol is not :space | :tab) else first
+  var kept = List<Symbol>()
+  if rest[first] is :single_quote | :double_quote
+      and rest[last] == rest[first]
+      and rest.count(symbol => symbol == rest[first]) == 2
+      and first < last {
+    kept.extend(rest[first + 1..last])
+  } else {
+    for at in first..=last {
+      if rest[at] is not :space | :tab {
+        kept.push(rest[at])
+      } else if rest[at - 1] is not :space | :tab {
+        kept.push(:space)
+      }
+    }
+  }
+
+  if kept.has(:tab) or kept.has(:control) { none } else { spell(kept) }
+}
+
+// Each is a way to type the name O'Neil "Red" Jr.
+table Quoting | word: Str {
+  double      | `"O'Neil \"Red\" Jr"`
+  single      | `'O'\''Neil "Red" Jr'`
+  backslashes | `O\'Neil\ \"Red\"\ Jr`
+  dollar      | `$'O\'Neil "Red" Jr'`
+}
+
+test "whatever follows the names is stored as typed, but for spacing and one pair of quotes" (
+  quoting: Quoting,
+  ends: [Symbol?; 2],
+  middle: List<Symbol>,
+) {
+  name = `O'Neil "Red" Jr`
+  draws.create("cup", roster.parse("Ann\n{name}"))
+  var draw = Draw.open("cup")
+
+  // Both ends are often the same, so that many scores are enclosed.
+  opening = ends[..1].filter_map(end => end)
+  rest = opening + middle + (if ends[1] is some(closing) { [closing] } else { opening })
+  line = " result\tAnn  {quoting.word} {spell(rest)}"
+  score = expected_score(rest) else {
+    expect run_line(edit draw, line) fails Refused { reason: "the score has a control character" }
+    return
+  }
+
+  _ = run_line(edit draw, line)
+  _ = run_line(edit draw, "commit")
+  suffix = if score.is_empty() { "" } else { " {score}" }
+  expect draws.describe_committed("cup") == "final:\n  Ann beat {name}{suffix}\nchampion: Ann"
+}
