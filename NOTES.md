@@ -15,8 +15,6 @@
 - A name has to be typed with the same spaces and apostrophes as in the list, and Turkish İ and ı
   don't match i and I. Otherwise the edit is refused. Should matching be looser? Then names that are
   different in a stored draw could clash.
-- A session reads quotes as a shell does, even in a score. So `ret'd (Bo's knee)` is stored without
-  its apostrophes, unless it's in double quotes. Should the score be taken just as it's typed?
 
 ## Rules that must always hold
 1. Going back to a savepoint puts every page back as it stood at that mark, and keeps what I did
@@ -31,13 +29,15 @@
 8. Neither a commit nor a recovery mixes its pages with those of another copy of the draw.
 9. When it says "committed", the edits are in the draw that had the folder's name as the commit
    began.
+10. A score is stored as I typed it, but for its spacing and one enclosing pair of quotes.
 
 ## Other rules
 - Names match whatever their case, and however their accents were typed. Two players can't share
   one, and nobody can be named "bye". A name, a score or a savepoint can't have a control character.
 - In the list of players, blank lines, byte-order marks and the spaces around a name don't count. A
   bye can't meet a bye. The program never reorders the list, or adds byes to it.
-- A score is optional free text, and isn't checked against the rules of tennis.
+- A score is optional free text, and isn't checked against the rules of tennis. The single
+  `result` command joins its words with one space, and keeps any quotes and spaces in them.
 - A player who has lost, has withdrawn or is the champion can't withdraw. If both players in a match
   drop out, the second has already advanced, and so withdraws from the next round.
 - A savepoint's name is matched exactly. It may be used again, and then means the newest such mark.

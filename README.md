@@ -26,6 +26,11 @@ To try a change first, open a session. Type its commands (`help` lists them), or
 
 That stores Ann's win, and not the withdrawal. Nothing in a session is stored until `commit`.
 
+In a session, names and savepoints are quoted as in a shell. A score is the rest of the line after
+the loser's name, such as `6-4 2-0 ret'd`, without the spaces and tabs at its ends. It's stored as
+typed, except that each run of spaces and tabs becomes one space. But if it begins and ends with the
+same quote mark, and has no other of that mark, exactly what's between the two is stored.
+
 | Exit code | Meaning |
 |-|-|
 | 1 | An edit or a list was refused, or a session ended with edits that weren't committed |
@@ -100,6 +105,7 @@ copy's. A failure is reported as damage.
 - That recovery tells the journal's own page file from another copy.
 - That a folder which was moved away and back again still commits.
 - Reading the list of players, and that its names read back from a new draw.
+- That a session takes a score from its line as it was typed.
 - Which edit or savepoint the words of a command ask for, and the wording of all that's printed,
   including the draw that `show` prints. Random sessions are compared with a model.
 - That a commit doesn't write a page whose change was rolled back, and that many savepoints don't

@@ -1,10 +1,10 @@
 // The commands of a session. A session is always in a transaction, and a commit starts the next.
-import shlex
 import ./draw { Draw, Refused }
 import ./pages { Pages, lists_changes, same_marks }
 import ./roster { is_printable }
 import ./store { Store }
 import ./wording
+import ./words
 
 const help = """
   result WINNER LOSER [SCORE]  enter a result
@@ -38,14 +38,14 @@ pub fn run_line(edit draw: Draw, line: [u8]) -> Reply {
   }
 
   text = line.utf8() else fail Refused { reason: "the line isn't UTF-8" }
-  words = shlex.split(text) else fail Refused {
+  command = words.split(text) else fail Refused {
     reason: "a quote is left open (put double quotes around a name that has an apostrophe)",
   }
 
-  :say(match words {
+  :say(match command {
     [] => return :nothing
     ["quit"] => return :quit
-    ["result", winner, loser, ..] => draw.enter_result(winner, loser, words[3..].join(" "))
+    ["result", winner, loser, score] => draw.enter_result(winner, loser, score)
     ["withdraw", player] => draw.withdraw(player)
     ["savepoint", name] => set_savepoint(edit draw, name)
     ["rollback", "to", name] => roll_back_to(edit draw, name)
