@@ -281,6 +281,75 @@ test "the result command keeps the quotes and spaces that its arguments have" wi
   })
 }
 
+test "names that were pasted in can be typed, and are printed as the list had them" with scenarios {
+  (chris, alex, flo) = ("Chris O’Connell", "Alex de\u{a0}Minaur", "Flo  Ray")
+  felix = "Félix Auger\u{2011}Aliassime"
+  with_machine(() => {
+    expect run_command("cup new", input: "{chris}\n{alex}\n{flo}\n{felix}\nAnn\nBo\nCy\nDi\n")
+      == printed("made a draw of 8 lines")
+    expect run_command(`cup result "chris o'connell" "Alex de Minaur" 6-4 6-3`)
+      == printed("{chris} beat {alex} 6-4 6-3\n{chris} is in the semifinals")
+    expect run_session_of("""
+      withdraw "Flo Ray"
+      result Cy Di 6-4 2-0 ret'd (Di's knee)
+      result Ann Bo "7-5  7-5"
+      result "Félix Auger-Aliassime" "Chris O'Connell"  6-1 \t 3-0 ret'd\u{20}
+      result Ann Cy '6-2 6-2'
+      result Ann "félix auger\u{2013}aliassime" "7-6" 6-0 court 1\\2 "rain"
+      commit
+      """)
+      == printed("""
+        {felix} has a walkover against {flo} (withdrawn)
+        {felix} is in the semifinals
+        Cy beat Di 6-4 2-0 ret'd (Di's knee)
+        Cy is in the semifinals
+        Ann beat Bo 7-5  7-5
+        Ann is in the semifinals
+        {felix} beat {chris} 6-1 3-0 ret'd
+        {felix} is in the final
+        Ann beat Cy 6-2 6-2
+        Ann is in the final
+        Ann beat {felix} "7-6" 6-0 court 1\\2 "rain"
+        Ann is the champion
+        committed
+        """)
+    expect run_command("cup show") == printed("""
+      quarterfinals:
+        {chris} beat {alex} 6-4 6-3
+        {felix} has a walkover against {flo} (withdrawn)
+        Ann beat Bo 7-5  7-5
+        Cy beat Di 6-4 2-0 ret'd (Di's knee)
+      semifinals:
+        {felix} beat {chris} 6-1 3-0 ret'd
+        Ann beat Cy 6-2 6-2
+      final:
+        Ann beat {felix} "7-6" 6-0 court 1\\2 "rain"
+      champion: Ann
+      """)
+  })
+}
+
+test "a name that could be several players is refused, unless it's one's own" with scenarios {
+  with_machine(() => {
+    expect run_command("cup new", input: "D’Arcy\nD‘Arcy\nO'Hara\nO’Hara\n")
+      == printed("made a draw of 4 lines")
+    reason = "that could be several players: D’Arcy, D‘Arcy"
+    command = each(`withdraw "D'Arcy"`, `result "D'Arcy" D’Arcy`, `result D’Arcy "D'Arcy"`)
+    expect run_command("cup {command}") == failed(1, reason)
+    expect run_session_of(command) == failed(1, "line 1: {reason}")
+    expect run_command(`cup result O’Hara "o'hara" 6-0 6-0`)
+      == printed("O’Hara beat O'Hara 6-0 6-0\nO’Hara is in the final")
+    expect run_command("cup show") == printed("""
+      semifinals:
+        D’Arcy v D‘Arcy
+        O’Hara beat O'Hara 6-0 6-0
+      final:
+        ? v O’Hara
+      champion: ?
+      """)
+  })
+}
+
 test "a line that isn't text is refused" with scenarios {
   with_draw(() => {
     expect run_command("cup session", input: [0xff, '\n'])
