@@ -12,9 +12,6 @@
 - A page file that's cut to nothing looks like a `new` that never finished. It's reported as "no
   draw" and not as damage, and `new` may use the folder. Should it count as damage? Then `new` would
   have to make the file whole before giving it its name.
-- A name has to be typed with the same spaces and apostrophes as in the list, and Turkish İ and ı
-  don't match i and I. Otherwise the edit is refused. Should matching be looser? Then names that are
-  different in a stored draw could clash.
 
 ## Rules that must always hold
 1. Going back to a savepoint puts every page back as it stood at that mark, and keeps what I did
@@ -30,10 +27,14 @@
 9. When it says "committed", the edits are in the draw that had the folder's name as the commit
    began.
 10. A score is stored as I typed it, but for its spacing and one enclosing pair of quotes.
+11. An edit never guesses between two players, and every player can be reached by the name that the
+    list gave.
 
 ## Other rules
-- Names match whatever their case, and however their accents were typed. Two players can't share
-  one, and nobody can be named "bye". A name, a score or a savepoint can't have a control character.
+- Two players can't share a name, whatever its case and however its accents were typed, though they
+  may differ just in their kinds of apostrophe, hyphen or space. Nobody can be named "bye". A name, a
+  score or a savepoint can't have a control character.
+- A name that could be several players is refused even if only one of them has a match to play.
 - In the list of players, blank lines, byte-order marks and the spaces around a name don't count. A
   bye can't meet a bye. The program never reorders the list, or adds byes to it.
 - A score is optional free text, and isn't checked against the rules of tennis. The single

@@ -13,6 +13,15 @@ them, and a line that says `bye` is empty. `result` and `withdraw` each commit a
     draw cup withdraw Ed
     draw cup show
 
+A name matches whatever its case, and however its accents were typed. If that finds nobody, it's
+compared again with these counted as the same:
+- `'`, `‘` and `’`
+- `-`, and the hyphens and dash U+2010, U+2011 and U+2013
+- one space, and any run of Unicode white space
+
+If that finds several players, the edit is refused and lists them. Names are always stored and
+printed as the list had them.
+
 To try a change first, open a session. Type its commands (`help` lists them), or pipe them in:
 
     draw cup session <<'END'
@@ -71,6 +80,9 @@ about 50 ms.
   syncs it, all before it removes the journal.
 - **Reports.** A session answers "committed" just when it has committed all its edits. `new`,
   `result` and `withdraw` report success only after their commit.
+- **Names.** An edit's name means the player who has it, or else the only player whose name is like
+  it, or else nobody. So the list's own name always reaches its player, and an edit never picks one
+  of several lookalikes. Which characters count as alike is only tested.
 - **Results.** A result with a printable score is accepted exactly when the pages show the two named
   players in the same undecided match, and neither has withdrawn. The winner advances, and the score
   is stored with that match.

@@ -53,7 +53,13 @@ pub fn Draw.open(folder: Path) -> Draw {
 }
 
 fn Draw.player(self, name: Str) -> Player {
-  @roster.find(name) else fail Refused { reason: "nobody in the draw is named {name}" }
+  if @roster.find(name) is some(player) { return player }
+  names = @roster.lookalikes(name).map(player => @roster.names[player])
+  if names.is_empty() {
+    fail Refused { reason: "nobody in the draw is named {name}" }
+  }
+
+  fail Refused { reason: "that could be several players: {names.join(", ")}" }
 }
 
 fn Draw.standing(self, player: Player) -> Text {

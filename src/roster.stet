@@ -9,6 +9,7 @@ pub type Roster {
   pub readonly line_count: LineCount,
   pub readonly names: List<Text>,
   players: Map<Text, Player>,
+  typographic: Map<Text, List<Player>>,
 }
   claim @names.size == @line_count and @line_count % 2 == 0
   // `players` has each line that isn't a bye, by the key of its name.
@@ -20,6 +21,9 @@ pub type Roster {
   claim every line, name in @names {
     name.is_empty() or @players.get(unicode.name_key(name)) == u32(line)
   }
+  // `typographic` has the players whose key isn't plain, by its plain form. A key that's plain
+  // already is found in `players`, so a load spends no time on indexing it twice.
+  claim is_typographic_index(@typographic, @names, @line_count)
   // A bye never meets a bye.
   claim every pair in 0..@line_count / 2 {
     not @names[2 * pair].is_empty() or not @names[2 * pair + 1].is_empty()
@@ -29,6 +33,57 @@ pub data InvalidRoster { problem: Text }
 
 // Whether a name or a score can be stored, and shown on a terminal.
 pub fn is_printable(text: Str) -> Bool { text.chars.all(char => not char.is_unsafe_to_print()) }
+
+fn plain_char(char: Char) -> Char {
+  match char {
+    '\u{2018}' | '\u{2019}' => '\''
+    '\u{2010}' | '\u{2011}' | '\u{2013}' => '-'
+    else => if char.is_space() { ' ' } else { char }
+  }
+}
+
+fn is_plain(key: Str) -> Bool {
+  key.chars.all(char => plain_char(char) == char) and not key.contains("  ")
+}
+
+// Gives a name's key a keyboard's apostrophes and hyphens, and one space for each gap.
+fn plain_form(key: Str) -> Text {
+  claim never panics
+  claim terminates
+  claim is_plain(result)
+  claim if is_plain(key) { result == key }
+
+  if is_plain(key) { return key }
+  var plain = ""
+  for char in key.chars {
+    invariant is_plain(plain)
+
+    next = plain_char(char)
+    if next != ' ' or not plain.ends_with(" ") { plain.push_char(next) }
+  }
+
+  plain
+}
+
+// Whether the index has just those of the first `count` lines that it should, each list in order.
+spec fn is_typographic_index(index: Map<Text, List<Player>>, names: [Text], count: Int) -> Bool {
+  (every plain, players in index {
+    every at, player in players {
+      player < count <= names.size
+        and (at == 0 or players[at - 1] < player)
+        and not names[player].is_empty()
+        and not is_plain(unicode.name_key(names[player]))
+        and plain_form(unicode.name_key(names[player])) == plain
+    }
+  })
+    and every line, name in names {
+      line >= count
+        or name.is_empty()
+        or is_plain(unicode.name_key(name))
+        or (index.get(plain_form(unicode.name_key(name))) is some(players)
+          and players.has(u32(line)))
+    }
+}
 
 fn Roster.of(take names: List<Text>) -> Roster {
   claim if succeeds { result.line_count == old names.size }
@@ -44,8 +99,9 @@ fn Roster.of(take names: List<Text>) -> Roster {
   }
 
   line_count = LineCount.of(names.size) else fail InvalidRoster { problem: "too many lines" }
-  var players = Map<Text, Player>()
+  var players = Map<Text, Player>(), typographic = Map<Text, List<Player>>()
   for line, name in names {
+    invariant is_typographic_index(typographic, names, line)
     invariant every pair in 0..line / 2 {
       not names[2 * pair].is_empty() or not names[2 * pair + 1].is_empty()
     }
@@ -67,10 +123,14 @@ fn Roster.of(take names: List<Text>) -> Roster {
       fail InvalidRoster { problem: "{name} is in the draw twice" }
     }
 
+    if not is_plain(key) {
+      typographic.get_or_insert(plain_form(key), []).push(u32(line))
+    }
+
     players[key] = u32(line)
   }
 
-  Roster { line_count, names, players }
+  Roster { line_count, names, players, typographic }
 }
 
 // Reads a list that has a name, or the word bye, on each line. Blank lines don't count.
@@ -92,10 +152,41 @@ pub spec fn Roster.is_named(self, player: Player, name: Str) -> Bool {
     and unicode.name_key(own) == unicode.name_key(name)
 }
 
-pub fn Roster.find(self, name: Str) -> Player? {
-  claim every player: Player { (result == player) == @is_named(player, name) }
+// The same, but whatever its kinds of apostrophe, hyphen and space too.
+spec fn Roster.is_like(self, player: Player, name: Str) -> Bool {
+  @names.get(player) is some(own)
+    and not own.is_empty()
+    and plain_form(unicode.name_key(own)) == plain_form(unicode.name_key(name))
+}
 
-  @players.get(unicode.name_key(name))
+spec fn Roster.is_only_one_like(self, player: Player, name: Str) -> Bool {
+  @is_like(player, name) and every other: Player { other == player or not @is_like(other, name) }
+}
+
+// Finds the player who has this name, or else the only one who has a name like it.
+pub fn Roster.find(self, name: Str) -> Player? {
+  claim every player: Player {
+    (result == player) == (@is_named(player, name) or @is_only_one_like(player, name))
+  }
+
+  if @players.get(unicode.name_key(name)) is some(player) { return player }
+  [only] = @lookalikes(name) else return none
+  only
+}
+
+// Lists the players who have a name like this one, in the order of the draw.
+pub fn Roster.lookalikes(self, name: Str) -> List<Player> {
+  claim every player: Player { result.has(player) == @is_like(player, name) }
+  claim every at in 1..result.size { result[at - 1] < result[at] }
+
+  plain = plain_form(unicode.name_key(name))
+  var found = List<Player>()
+  if @typographic.get(plain) is some(players) { found.extend(players) }
+  if @players.get(plain) is some(player) {
+    found.insert(found.partition_point(other => other < player), player)
+  }
+
+  found
 }
 
 // Starts a sheet that has these names, on pages that have nothing yet.
