@@ -1,17 +1,7 @@
 # Notes
 
 ## Open questions
-- SPEC.md gives no way to correct a result or a withdrawal once it's committed, so there is none.
-  Should a referee be able to?
-- SPEC.md doesn't say what happens when a player withdraws before the opponent is known. Here the
-  withdrawal is recorded at once, and whoever reaches that match later gets a walkover.
-- "Before a page changes, its old contents go into the journal" is taken to be about the page in the
-  draw's file. A transaction's edits and savepoints stay in memory, and reach that file at commit.
-- "The stored draw shows both players have reached that match" is taken to include a session's own
-  edits. So a session can enter a match and the next round's before it commits either.
-- A page file that's cut to nothing looks like a `new` that never finished. It's reported as "no
-  draw" and not as damage, and `new` may use the folder. Should it count as damage? Then `new` would
-  have to make the file whole before giving it its name.
+None.
 
 ## Rules that must always hold
 1. Going back to a savepoint puts every page back as it stood at that mark, and keeps what I did
@@ -19,7 +9,8 @@
 2. Whenever the program is killed, even while it recovers, I get the last committed draw back whole.
    Once it has said that a commit is done, that commit is never lost.
 3. No page of the draw's file changes until its old contents are safe in the journal.
-4. A result is accepted only when the stored draw shows that both players have reached that match.
+4. A result is accepted only when the stored draw shows that both players have reached that match. A
+   session's own edits count as part of the stored draw.
 5. When a player withdraws, the opponent advances, and the player who withdrew never does.
 6. An edit that's refused changes nothing, and no edit overwrites a match that's been decided.
 7. A damaged draw is reported, and never shown or edited as if it were sound.
@@ -39,6 +30,9 @@
   bye can't meet a bye. The program never reorders the list, or adds byes to it.
 - A score is optional free text, and isn't checked against the rules of tennis. The single
   `result` command joins its words with one space, and keeps any quotes and spaces in them.
+- A committed result or withdrawal can't be corrected. The owner wants a way to correct a result.
+- If a player withdraws before the opponent is known, that's recorded at once, and whoever reaches
+  that match later gets a walkover.
 - A player who has lost, has withdrawn or is the champion can't withdraw. If both players in a match
   drop out, the second has already advanced, and so withdraws from the next round.
 - A savepoint's name is matched exactly. It may be used again, and then means the newest such mark.

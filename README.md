@@ -46,6 +46,12 @@ same quote mark, and has no other of that mark, exactly what's between the two i
 | 2 | The command line is wrong, or the folder has no draw |
 | 3 | The draw is busy or damaged, it was moved or replaced during a session, or reading or writing failed. `show` tells whether a commit that was under way took effect |
 
+## Limits
+- A page file that's cut to zero bytes looks like a `new` that never finished. It's reported as "no
+  draw" and not as damage, and `new` may use the folder.
+- Turkish İ and ı don't match i and I. So type those letters as the list has them: `Işık` isn't
+  found by `IŞIK`, nor `İpek` by `ipek`.
+
 ## How it's stored
 `pages` has 4,096-byte pages, each with a checksum. A command loads and checks all of them, and a
 transaction's edits and savepoints stay in memory. A commit reads the file again to see that it
