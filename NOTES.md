@@ -23,8 +23,8 @@ None.
 
 ## Other rules
 - Two players can't share a name, whatever its case and however its accents were typed, though they
-  may differ just in their kinds of apostrophe, hyphen or space. Nobody can be named "bye". A name, a
-  score or a savepoint can't have a control character.
+  may differ just in their kinds of apostrophe, hyphen or space. Nobody can be named "bye". A name,
+  a score or a savepoint can't have a control character.
 - A name that could be several players is refused even if only one of them has a match to play.
 - In the list of players, blank lines, byte-order marks and the spaces around a name don't count. A
   bye can't meet a bye. The program never reorders the list, or adds byes to it.
