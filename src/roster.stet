@@ -67,6 +67,8 @@ fn plain_form(key: Str) -> Text {
 
 // Whether the index has just those of the first `count` lines that it should, each list in order.
 spec fn is_typographic_index(index: Map<Text, List<Player>>, names: [Text], count: Int) -> Bool {
+  opaque
+
   (every plain, players in index {
     every at, player in players {
       player < count <= names.size
