@@ -218,6 +218,7 @@ pub fn Store.commit(edit self) {
 
   // Edits only go to the folder that has the store's name as the commit begins.
   claim before write_changes(folder, _, _) { is_seen_at(old @path, folder) }
+  claim @path.bytes == old @path.bytes
 
   // No lock stops a copy from being put in the file's place, and a page only makes sense among
   // those that the transaction started from.
