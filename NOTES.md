@@ -11,8 +11,10 @@ None.
 3. No page of the draw's file changes until its old contents are safe in the journal.
 4. A result is accepted only when the stored draw shows that both players have reached that match. A
    session's own edits count as part of the stored draw.
-5. When a player withdraws, the opponent advances, and the player who withdrew never does.
-6. An edit that's refused changes nothing, and no edit overwrites a match that's been decided.
+5. When a player withdraws, the opponent advances, and the player who withdrew never does, unless
+   I reinstate them.
+6. An edit that's refused changes nothing. Only the corrections (`correct`, `erase` and
+   `reinstate`) can change a match that's been decided.
 7. A damaged draw is reported, and never shown or edited as if it were sound.
 8. Neither a commit nor a recovery mixes its pages with those of another copy of the draw.
 9. When it says "committed", the edits are in the draw that had the folder's name as the commit
@@ -20,6 +22,10 @@ None.
 10. A score is stored as I typed it, but for its spacing and one enclosing pair of quotes.
 11. An edit never guesses between two players, and every player can be reached by the name that the
     list gave.
+12. After a correction, the draw shows what it would if that one entry had been made rightly, or
+    never made. Every other result, score and withdrawal stays as I entered it, and so do the byes.
+13. A correction that would take away a match's winner is refused while any entry rests on that
+    match. Taking back the entries that it lists, in that order, clears the way.
 
 ## Other rules
 - Two players can't share a name, whatever its case and however its accents were typed, though they
@@ -29,8 +35,14 @@ None.
 - In the list of players, blank lines, byte-order marks and the spaces around a name don't count. A
   bye can't meet a bye. The program never reorders the list, or adds byes to it.
 - A score is optional free text, and isn't checked against the rules of tennis. The single
-  `result` command joins its words with one space, and keeps any quotes and spaces in them.
-- A committed result or withdrawal can't be corrected. The owner wants a way to correct a result.
+  `result` and `correct` commands join its words with one space, and keep any quotes and spaces in
+  them.
+- A correction doesn't ask whether its entry has been committed. One that's undone by another edit,
+  and not by a rollback, still counts as an edit to commit.
+- A wrong name is refused first, then a score with a control character, then a pair who have no
+  result or a player who hasn't withdrawn, and last a correction that later entries rest on.
+- `correct` compares scores exactly as they're stored. A score that's replaced or erased is never
+  shown again, but its text stays in the page file.
 - If a player withdraws before the opponent is known, that's recorded at once, and whoever reaches
   that match later gets a walkover.
 - A player who has lost, has withdrawn or is the champion can't withdraw. If both players in a match
