@@ -8,7 +8,7 @@ import ./sheet {
   place, same_texts, set_place,
 }
 
-part proofs/bracket
+part corrections, proofs/bracket
 
 // Whether a match's outcome follows from the two places that feed it.
 fn follows(top: Place, bottom: Place, outcome: Place) -> Bool {
@@ -376,6 +376,14 @@ fn advance(edit pages: Pages, line_count: LineCount, match_at: Size, winner: Ent
   }
 }
 
+// Whether these are the two players of a match, and neither has withdrawn from it.
+fn have_met(pages: [Page], match_at: Size, first: Player, second: Player) -> Bool {
+  (top, bottom) = (place(pages, 2 * match_at), place(pages, 2 * match_at + 1))
+  first != second
+    and ((top.has_playing(first) and bottom.has_playing(second))
+      or (top.has_playing(second) and bottom.has_playing(first)))
+}
+
 // Enters the result of the match between two players. Returns false if they have none to play.
 pub fn record_result(
   edit pages: Pages,
@@ -411,10 +419,8 @@ pub fn record_result(
   claim same_marks(pages, old pages)
 
   match_at = meeting_match(line_count, winner, loser)
-  (top, bottom) = (place(pages.current, 2 * match_at), place(pages.current, 2 * match_at + 1))
-  have_met = (top.has_playing(winner) and bottom.has_playing(loser))
-    or (top.has_playing(loser) and bottom.has_playing(winner))
-  if winner == loser or not have_met or place(pages.current, match_at) is not :open { return false }
+  if not have_met(pages.current, match_at, winner, loser) { return false }
+  if place(pages.current, match_at) is not :open { return false }
 
   score_at = if score.is_empty() { 0 } else { sheet.add_text(edit pages, line_count, score) }
   entry = Entry { player: winner, arrival: :win, score_at: u64(score_at) }

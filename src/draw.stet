@@ -130,6 +130,27 @@ pub fn Draw.withdraw(edit self, name: Str) -> Text {
   wording.describe_outcome(@store.pages.current, @roster, at / 2)
 }
 
+fn Draw.match_played(self, first: Player, second: Player) -> Size {
+  bracket.find_result(@store.pages.current, @roster.line_count, first, second)
+    else fail Refused { reason: "there's no result between them" }
+}
+
+fn Draw.check_nothing_rests_on(self, match_at: Size) {
+  entries = bracket.entries_resting_on(@store.pages.current, match_at)
+  if entries.is_empty() { return }
+  listed = entries.map(entered => wording.describe_entered(@store.pages.current, @roster, entered))
+  fail Refused { reason: "first take back: {listed.join("; ")}" }
+}
+
+// Takes back the result between two players, and says which matches that changed.
+pub fn Draw.erase(edit self, first_name: Str, second_name: Str) -> Text {
+  match_at = @match_played(@player(first_name), @player(second_name))
+  @check_nothing_rests_on(match_at)
+  earlier = wording.excerpt(@store.pages.current, @roster, match_at)
+  bracket.erase(edit @store.pages, @roster.line_count, match_at)
+  wording.describe_changes(@store.pages.current, @roster, earlier)
+}
+
 pub fn Draw.set_savepoint(edit self, name: Str) { @store.pages.set_savepoint(name) }
 
 pub fn Draw.release_after(edit self, depth: Size) {

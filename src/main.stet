@@ -32,6 +32,7 @@ type Command =
   | show  // print the draw as it was last committed
   | result(winner: Text, loser: Text, score: List<Text>)  // enter a result, and commit it
   | withdraw(player: Text)  // withdraw a player, and commit that
+  | erase(player: Text, opponent: Text)  // take back the result between them, and commit that
   | session  // read edits, savepoints and commits from standard input (try help there)
 
 fn print(text: Str) { io.write_stdout("{text}\n") }
@@ -94,6 +95,7 @@ fn run(folder: Path, command: Command) {
     :result(winner, loser, score) =>
       edit_once(folder, (edit opened) => opened.enter_result(winner, loser, score.join(" ")))
     :withdraw(player) => edit_once(folder, (edit opened) => opened.withdraw(player))
+    :erase(first, second) => edit_once(folder, (edit opened) => opened.erase(first, second))
     :session => run_session(folder)
   }
 }

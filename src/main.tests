@@ -503,3 +503,50 @@ test "a command can run while another is recovering" (first: Concurrent, second:
     check_concurrent(first.arguments, second.arguments, reads: ["cup show"], busy: ["is busy"])
   })
 }
+
+fn enter_all(edits: [Str]) {
+  expect run_session_of("{edits.join("\n")}\ncommit\n").exit_code == 0
+}
+
+// Gus beats Flo Ray, and is the champion by two walkovers.
+fn enter_title_by_walkovers() {
+  enter_all([
+    "result Bo Cy",
+    "result Ann Bo",
+    "result Di Ed",
+    "withdraw Di",
+    "withdraw Ann",
+    "result Gus 'Flo Ray' 6-4",
+  ])
+}
+
+test "an erased winner loses the walkovers, which wait for whoever comes through" with scenarios {
+  with_draw(() => {
+    enter_title_by_walkovers()
+    expect run_command("cup erase {each("gus 'flo ray'", "'Flo Ray' Gus")}") == printed("""
+      quarterfinals: Gus beat Flo Ray 6-4 -> Flo Ray v Gus
+      semifinals: Gus has a walkover against Di (withdrawn) -> Di (withdrawn) v ?
+      final: Gus has a walkover against Ann (withdrawn) -> Ann (withdrawn) v ?
+      champion: Gus -> ?
+      """)
+    expect run_command("cup result 'Flo Ray' Gus").stdout.ends_with("Flo Ray is the champion\n")
+  })
+}
+
+test "erase is refused if there's no result, or an entry rests on it" with scenarios {
+  with_draw(() => {
+    enter_title_by_walkovers()
+    before = stored_pages()
+    (players, reason) = each(
+      ("Gus Di", "there's no result between them"),
+      ("Bo Ed", "there's no result between them"),
+      ("Gus gus", "there's no result between them"),
+      ("Ann bye", "nobody in the draw is named bye"),
+      ("Di Ed", "first take back: Di withdrew in the semifinals"),
+      ("Bo Cy", "first take back: Ann withdrew in the final; Ann beat Bo in the semifinals"),
+    )
+    expect run_command("cup erase {players}") == failed(1, reason)
+    expect run_session_of("erase {players}\ncommit\n") == failed(1, "line 1: {reason}")
+    expect stored_pages() == before
+  })
+}

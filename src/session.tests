@@ -1,5 +1,6 @@
-// Compares whole sessions with a model that's written from SPEC.md, and calls none of the code. It
-// keeps only who beat whom and who withdrew, and works out the bracket from those each time.
+// Compares whole sessions with a model that's written from SPEC.md and the tickets, and calls none
+// of the code. It keeps only who beat whom and who withdrew, and works out the bracket from those
+// each time.
 import random
 import system { FakeDisk }
 import ./draw as draws
@@ -88,12 +89,107 @@ fn Model.run(edit self, words: [Text]) -> Bool {
   true
 }
 
+// A result, or a withdrawal if there's no loser.
+data Record { round: Int, player: Text, loser: Text? }
+
+fn Facts.records(self, lines: [Text]) -> List<Record> {
+  var records = List<Record>()
+  for fixture in @fixtures(lines) {
+    round = fixture.round
+    for (player, other) in [(fixture.top, fixture.bottom), (fixture.bottom, fixture.top)] {
+      if @scores.has((player, other)) { records.push(Record { round, player, loser: other }) }
+      if @withdrawals.get(player) == round { records.push(Record { round, player, loser: none }) }
+    }
+  }
+
+  // No correction may strand an entry in a match that its players are no longer in.
+  expect records.size == @scores.size + @withdrawals.size
+  records
+}
+
+// What the winner of a record's match later did, and all that rests on that, latest round first.
+fn Model.resting_on(self, record: Record) -> List<Record> {
+  (fixtures, records) = (@now.fixtures(@lines), @now.records(@lines))
+  var resting = List<Record>(), bases: List<Record> = [record]
+  while bases.pop() is some(base) {
+    fixture = fixtures.first_where(
+      each => each.round == base.round and [each.top, each.bottom].has(base.player)
+    ) else panic("a record is in a match")
+    for later in records {
+      is_winners = later.player == fixture.winner or later.loser == fixture.winner
+      if later.round > base.round and is_winners and not resting.has(later) {
+        resting.push(later)
+        bases.push(later)
+      }
+    }
+  }
+
+  resting.sorted_by(later => -later.round)
+}
+
+fn Model.round_name(self, round: Int) -> Text {
+  match @lines.size >> round {
+    2 => "final"
+    4 => "semifinals"
+    8 => "quarterfinals"
+    else => "round of {@lines.size >> round}"
+  }
+}
+
+fn Model.refuse_if_built_on(self, record: Record) {
+  listed = @resting_on(record).map(later => {
+    deed = if later.loser is some(loser) { "beat {loser}" } else { "withdrew" }
+    "{later.player} {deed} in the {@round_name(later.round)}"
+  })
+
+  if not listed.is_empty() {
+    fail Refused { reason: "first take back: {listed.join("; ")}" }
+  }
+}
+
+// Forgets the result between two players.
+fn Model.erase(edit self, one: Text, other: Text) {
+  record = @now.records(@lines).first_where(
+    each => each.loser is some(loser) and [each.player, loser].sorted() == [one, other].sorted()
+  ) else fail Refused { reason: "there's no result between them" }
+  @refuse_if_built_on(record)
+  @now.scores.retain((pair, _) => pair != (one, other) and pair != (other, one))
+}
+
+// Makes a correction, and returns what it should print, by comparing every match of the draw.
+fn Model.put_right(edit self, words: [Text]) -> Text {
+  earlier = @now.fixtures(@lines)
+  match words {
+    ["erase", one, other] => @erase(one, other)
+    else => panic("the test makes no other correction")
+  }
+
+  var changes = List<Text>()
+  for at, fixture in @now.fixtures(@lines) {
+    was = earlier[at]
+    if fixture.shown != was.shown {
+      changes.push("{@round_name(fixture.round)}: {was.shown} -> {fixture.shown}")
+    }
+
+    if at == earlier.size - 1 and fixture.winner != was.winner {
+      changes.push("champion: {was.winner} -> {fixture.winner}")
+    }
+  }
+
+  changes.join("\n")
+}
+
 fn expect_shows(shown: Str, facts: Facts, lines: [Text]) {
   fixtures = facts.fixtures(lines)
   rows = shown.lines().filter(row => not row.ends_with(":"))
   expect rows.join("\n")
     == fixtures.map(fixture => "  {fixture.shown}\n").join("")
       + "champion: {fixtures[fixtures.size - 1].winner}"
+}
+
+fn expect_session_shows(edit draw: Draw, model: Model) {
+  :say(shown) = run_line(edit draw, "show") else panic("show prints the draw")
+  expect_shows(shown, model.now, model.lines)
 }
 
 fn pick(edit rng: random.Rng, choices: [Text]) -> Text { choices[rng.below(choices.size)] }
@@ -119,7 +215,35 @@ fn next_command(edit rng: random.Rng, model: Model) -> List<Text> {
   }
 }
 
-fn play(seed: u64, line_count: Int, command_count: Int) {
+fn taking_back(record: Record) -> List<Text> {
+  ["erase", record.player, record.loser else record.player]
+}
+
+// Most corrections name the players of an entry.
+fn next_correction(edit rng: random.Rng, model: Model) -> List<Text> {
+  players = model.lines.filter(name => name != "bye")
+  var record = Record { round: 0, player: pick(edit rng, players), loser: pick(edit rng, players) }
+  if rng.below(4) > 0 and rng.choice(model.now.records(model.lines)) is some(entered) {
+    record = entered
+  }
+
+  var words = taking_back(record)
+  rng.shuffle(edit words[1..])
+  words
+}
+
+// Compares all that a correction prints, or why it's refused. Returns whether it was accepted.
+fn check_correction(edit draw: Draw, edit model: Model, words: [Text]) -> Bool {
+  expected = model.put_right(words) catch Refused(refused) {
+    expect run_line(edit draw, words.join(" ")) fails Refused { reason: refused.reason }
+    return false
+  }
+
+  expect run_line(edit draw, words.join(" ")) == :say(expected)
+  true
+}
+
+fn play(seed: u64, line_count: Int, command_count: Int, has_corrections: Bool) {
   var rng = random.new(seed)
   var lines = List.filled_by(line_count, line => "P{line}")
   for top in 0..line_count by 2 {
@@ -129,6 +253,11 @@ fn play(seed: u64, line_count: Int, command_count: Int) {
   draws.create("cup", roster.parse(lines.join("\n")))
   var draw = Draw.open("cup"), model = Model { lines }
   for _ in 0..command_count {
+    if has_corrections and rng.below(3) == 0 {
+      _ = check_correction(edit draw, edit model, next_correction(edit rng, model))
+      expect_session_shows(edit draw, model)
+    }
+
     words = next_command(edit rng, model)
     is_accepted = {
       _ = run_line(edit draw, words.join(" "))
@@ -138,8 +267,7 @@ fn play(seed: u64, line_count: Int, command_count: Int) {
     }
 
     expect is_accepted == model.run(words)
-    :say(shown) = run_line(edit draw, "show") else panic("show prints the draw")
-    expect_shows(shown, model.now, lines)
+    expect_session_shows(edit draw, model)
     if words == ["commit"] {
       expect_shows(draws.describe_committed("cup"), model.committed, lines)
     }
@@ -151,11 +279,11 @@ fn play(seed: u64, line_count: Int, command_count: Int) {
 type Rounds = Int where 1 <= it <= 4
 
 test "sessions on small draws agree with the model" (seed: u64, rounds: Rounds) {
-  play(seed, 1 << rounds, 60)
+  play(seed, 1 << rounds, 60, has_corrections: each(false, true))
 }
 
 test "a long session on a draw whose places fill several pages agrees with the model" {
-  play(each(1, 2), 256, 1000)
+  play(each(1, 2), 256, 1000, has_corrections: each(false, true))
 }
 
 // These are the characters that mean something to a shell, and a few that don't.

@@ -37,6 +37,9 @@ pub fn Place.has_playing(self, player: Player) -> Bool {
   self is :playing(entry) and entry.player == player
 }
 
+// Whether a player came to this place by a result, even if they've since withdrawn.
+pub fn Place.is_won(self) -> Bool { @entry() is some(entry) and entry.arrival is :win }
+
 fn page_of(at: Size) -> Size { 1 + at / places_per_page }
 
 fn offset_of(at: Size) -> Size { at % places_per_page * place_size }

@@ -1,5 +1,5 @@
 // Describes a sound draw in a referee's words.
-import ./bracket
+import ./bracket { Entered }
 import ./pages { Page }
 import ./roster { Roster }
 import ./sheet { Entry, Place, Player, place }
@@ -10,6 +10,8 @@ table round_name(matches_in_round: Size) -> Text {
   4    => "quarterfinals"
   else => "round of {2 * matches_in_round}"
 }
+
+fn round_of(match_at: Size) -> Text { round_name(1 << (match_at.bit_width() - 1)) }
 
 fn label(roster: Roster, occupant: Place) -> Text {
   match occupant {
@@ -46,7 +48,7 @@ pub fn describe_player(pages: [Page], roster: Roster, player: Player) -> Text {
   name = roster.names[player]
   at = bracket.furthest_place(pages, roster.line_count, player)
   if at == 1 { return "{name} is the champion" }
-  round = round_name(1 << ((at / 2).bit_width() - 1))
+  round = round_of(at / 2)
   if place(pages, at) is :withdrawn(_) { return "{name} withdrew in the {round}" }
   if place(pages, at / 2) is :open {
     "{name} is in the {round}"
@@ -66,6 +68,53 @@ pub fn describe_outcome(pages: [Page], roster: Roster, match_at: Size) -> Text {
   }
 
   "{text}\n{describe_player(pages, roster, winner.player)}"
+}
+
+// Names an entry without its score, as in "Bo beat Ed in the final".
+pub fn describe_entered(pages: [Page], roster: Roster, entered: Entered) -> Text {
+  match entered {
+    :withdrawal(at) => "{name_at(pages, roster, at)} withdrew in the {round_of(at / 2)}"
+    :result(at) => {
+      winner = name_at(pages, roster, at)
+      (top, bottom) = (name_at(pages, roster, 2 * at), name_at(pages, roster, 2 * at + 1))
+      "{winner} beat {if winner == top { bottom } else { top }} in the {round_of(at)}"
+    }
+  }
+}
+
+fn name_at(pages: [Page], roster: Roster, at: Size) -> Text {
+  entry = place(pages, at).entry() else panic("an entry's places have players")
+  roster.names[entry.player]
+}
+
+// All that `show` says which a correction of one match can change: the lines of that match and of
+// those on its way to the final, by their numbers, and the champion.
+pub type Excerpt { lines: List<(Size, Text)>, champion: Place }
+
+pub fn excerpt(pages: [Page], roster: Roster, match_at: Size) -> Excerpt {
+  var lines = List<(Size, Text)>(), at = match_at
+  while at >= 1 {
+    lines.push((at, describe_match(pages, roster, at)))
+    at /= 2
+  }
+
+  Excerpt { lines, champion: place(pages, 1) }
+}
+
+// Lists what has changed since an excerpt was taken, earliest round first.
+pub fn describe_changes(pages: [Page], roster: Roster, earlier: Excerpt) -> Text {
+  var changes = List<Text>()
+  for (match_at, was) in earlier.lines {
+    now = describe_match(pages, roster, match_at)
+    if now != was { changes.push("{round_of(match_at)}: {was} -> {now}") }
+  }
+
+  champion = place(pages, 1)
+  if champion.entry()?.player != earlier.champion.entry()?.player {
+    changes.push("champion: {label(roster, earlier.champion)} -> {label(roster, champion)}")
+  }
+
+  changes.join("\n")
 }
 
 // Lists every match, a round at a time, from the top of the draw to the bottom.

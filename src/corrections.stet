@@ -1,0 +1,50 @@
+// The rules for putting right a result or a withdrawal, without losing any that came after it.
+part of bracket
+
+// Something that the referee entered: the result of a match, or the withdrawal of the player who's
+// at a place. Byes and walkovers only follow from these.
+pub type Entered = result(Size) | withdrawal(Size)
+
+// Finds the match in which one of these players beat the other.
+pub fn find_result(pages: [Page], line_count: LineCount, first: Player, second: Player) -> Size? {
+  require first < line_count, second < line_count, first_text_page(line_count) < pages.size
+
+  match_at = meeting_match(line_count, first, second)
+  if have_met(pages, match_at, first, second) and place(pages, match_at).is_won() {
+    match_at
+  } else {
+    none
+  }
+}
+
+// Lists the entries that rest on a match, latest round first. They're all on its way to the final,
+// where a withdrawal by the player who comes from the other side isn't.
+pub fn entries_resting_on(pages: [Page], match_at: Size) -> List<Entered> {
+  var entries = List<Entered>(), at = match_at
+  while at > 1 and place(pages, at) is not :open {
+    if place(pages, at) is :withdrawn(_) { entries.push(:withdrawal(at)) }
+    if place(pages, at / 2).is_won() { entries.push(:result(at / 2)) }
+    at /= 2
+  }
+
+  entries.reversed()
+}
+
+// Takes a match's winner out of every later round. No entry may rest on the match, so all that they
+// lose there is walkovers.
+fn retreat(edit pages: Pages, line_count: LineCount, match_at: Size) {
+  require 1 <= match_at < line_count, first_text_page(line_count) < pages.current.size
+
+  var at = match_at
+  while at >= 1 and place(pages.current, at) is not :open {
+    set_place(edit pages, line_count, at, :open)
+    at /= 2
+  }
+}
+
+// Takes back the result of a match that no entry rests on.
+pub fn erase(edit pages: Pages, line_count: LineCount, match_at: Size) {
+  require 1 <= match_at < line_count, first_text_page(line_count) < pages.current.size
+
+  retreat(edit pages, line_count, match_at)
+}
