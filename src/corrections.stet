@@ -48,3 +48,20 @@ pub fn erase(edit pages: Pages, line_count: LineCount, match_at: Size) {
 
   retreat(edit pages, line_count, match_at)
 }
+
+// Finds the place from which a player withdrew.
+pub fn find_withdrawal(pages: [Page], line_count: LineCount, player: Player) -> Size? {
+  require player < line_count, first_text_page(line_count) < pages.size
+
+  at = furthest_place(pages, line_count, player)
+  if place(pages, at) is :withdrawn(_) { at } else { none }
+}
+
+// Takes back the withdrawal of the player at `own`, whose match no entry rests on.
+pub fn reinstate(edit pages: Pages, line_count: LineCount, own: Size) {
+  require 2 <= own < 2 * line_count, first_text_page(line_count) < pages.current.size
+
+  :withdrawn(entry) = place(pages.current, own) else panic("the player has withdrawn")
+  retreat(edit pages, line_count, own / 2)
+  set_place(edit pages, line_count, own, :playing(entry))
+}

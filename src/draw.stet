@@ -151,6 +151,17 @@ pub fn Draw.erase(edit self, first_name: Str, second_name: Str) -> Text {
   wording.describe_changes(@store.pages.current, @roster, earlier)
 }
 
+// Takes back a player's withdrawal, and says which matches that changed.
+pub fn Draw.reinstate(edit self, name: Str) -> Text {
+  player = @player(name)
+  own = bracket.find_withdrawal(@store.pages.current, @roster.line_count, player)
+    else fail Refused { reason: "{@roster.names[player]} hasn't withdrawn" }
+  @check_nothing_rests_on(own / 2)
+  earlier = wording.excerpt(@store.pages.current, @roster, own / 2)
+  bracket.reinstate(edit @store.pages, @roster.line_count, own)
+  wording.describe_changes(@store.pages.current, @roster, earlier)
+}
+
 pub fn Draw.set_savepoint(edit self, name: Str) { @store.pages.set_savepoint(name) }
 
 pub fn Draw.release_after(edit self, depth: Size) {

@@ -33,6 +33,7 @@ type Command =
   | result(winner: Text, loser: Text, score: List<Text>)  // enter a result, and commit it
   | withdraw(player: Text)  // withdraw a player, and commit that
   | erase(player: Text, opponent: Text)  // take back the result between them, and commit that
+  | reinstate(player: Text)  // take back a withdrawal, and commit that
   | session  // read edits, savepoints and commits from standard input (try help there)
 
 fn print(text: Str) { io.write_stdout("{text}\n") }
@@ -96,6 +97,7 @@ fn run(folder: Path, command: Command) {
       edit_once(folder, (edit opened) => opened.enter_result(winner, loser, score.join(" ")))
     :withdraw(player) => edit_once(folder, (edit opened) => opened.withdraw(player))
     :erase(first, second) => edit_once(folder, (edit opened) => opened.erase(first, second))
+    :reinstate(player) => edit_once(folder, (edit opened) => opened.reinstate(player))
     :session => run_session(folder)
   }
 }

@@ -550,3 +550,28 @@ test "erase is refused if there's no result, or an entry rests on it" with scena
     expect stored_pages() == before
   })
 }
+
+test "a reinstated player is back in the match, and the opponent loses the walkovers"
+    with scenarios {
+  with_draw(() => {
+    enter_title_by_walkovers()
+    expect run_command("cup reinstate di") == printed("""
+      semifinals: Gus has a walkover against Di (withdrawn) -> Di v Gus
+      final: Gus has a walkover against Ann (withdrawn) -> Ann (withdrawn) v ?
+      champion: Gus -> ?
+      """)
+    expect run_command("cup reinstate Ann") == printed("final: Ann (withdrawn) v ? -> Ann v ?")
+    expect run_command("cup reinstate 'flo  ray'") == failed(1, "Flo Ray hasn't withdrawn")
+  })
+}
+
+test "if both players of a match dropped out, the second is reinstated first" with scenarios {
+  with_draw(() => {
+    before = stored_pages()
+    enter_all(["withdraw Bo", "withdraw Cy"])
+    expect run_command("cup reinstate Bo")
+      == failed(1, "first take back: Cy withdrew in the semifinals")
+    enter_all(["reinstate Cy", "reinstate Bo"])
+    expect stored_pages() == before
+  })
+}

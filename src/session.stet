@@ -10,6 +10,7 @@ const help = """
   result WINNER LOSER [SCORE]  enter a result
   withdraw PLAYER              withdraw a player, so that the opponent advances
   erase PLAYER PLAYER          take back the result between two players
+  reinstate PLAYER             take back a withdrawal
   savepoint NAME               set a mark
   rollback to NAME             undo all that came after the mark, which stays set
   release NAME                 forget the mark and later ones, but keep the edits
@@ -49,6 +50,7 @@ pub fn run_line(edit draw: Draw, line: [u8]) -> Reply {
     ["result", winner, loser, score] => draw.enter_result(winner, loser, score)
     ["withdraw", player] => draw.withdraw(player)
     ["erase", first, second] => draw.erase(first, second)
+    ["reinstate", player] => draw.reinstate(player)
     ["savepoint", name] => set_savepoint(edit draw, name)
     ["rollback", "to", name] => roll_back_to(edit draw, name)
     ["release", name] => release(edit draw, name)

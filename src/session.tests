@@ -156,11 +156,18 @@ fn Model.erase(edit self, one: Text, other: Text) {
   @now.scores.retain((pair, _) => pair != (one, other) and pair != (other, one))
 }
 
+fn Model.reinstate(edit self, player: Text) {
+  round = @now.withdrawals.get(player) else fail Refused { reason: "{player} hasn't withdrawn" }
+  @refuse_if_built_on(Record { round, player, loser: none })
+  _ = @now.withdrawals.swap_remove(player)
+}
+
 // Makes a correction, and returns what it should print, by comparing every match of the draw.
 fn Model.put_right(edit self, words: [Text]) -> Text {
   earlier = @now.fixtures(@lines)
   match words {
     ["erase", one, other] => @erase(one, other)
+    ["reinstate", player] => @reinstate(player)
     else => panic("the test makes no other correction")
   }
 
@@ -216,13 +223,18 @@ fn next_command(edit rng: random.Rng, model: Model) -> List<Text> {
 }
 
 fn taking_back(record: Record) -> List<Text> {
-  ["erase", record.player, record.loser else record.player]
+  if record.loser is some(loser) {
+    ["erase", record.player, loser]
+  } else {
+    ["reinstate", record.player]
+  }
 }
 
 // Most corrections name the players of an entry.
 fn next_correction(edit rng: random.Rng, model: Model) -> List<Text> {
   players = model.lines.filter(name => name != "bye")
-  var record = Record { round: 0, player: pick(edit rng, players), loser: pick(edit rng, players) }
+  var record = Record { round: 0, player: pick(edit rng, players), loser: none }
+  if rng.below(3) > 0 { record.loser = pick(edit rng, players) }
   if rng.below(4) > 0 and rng.choice(model.now.records(model.lines)) is some(entered) {
     record = entered
   }
@@ -243,14 +255,20 @@ fn check_correction(edit draw: Draw, edit model: Model, words: [Text]) -> Bool {
   true
 }
 
-fn play(seed: u64, line_count: Int, command_count: Int, has_corrections: Bool) {
-  var rng = random.new(seed)
+// Makes a draw in the folder "cup", with some byes, and returns its lines.
+fn create_draw(edit rng: random.Rng, line_count: Int) -> List<Text> {
   var lines = List.filled_by(line_count, line => "P{line}")
   for top in 0..line_count by 2 {
     if line_count > 2 and rng.below(4) == 0 { lines[top + rng.below(2)] = "bye" }
   }
 
   draws.create("cup", roster.parse(lines.join("\n")))
+  lines
+}
+
+fn play(seed: u64, line_count: Int, command_count: Int, has_corrections: Bool) {
+  var rng = random.new(seed)
+  lines = create_draw(edit rng, line_count)
   var draw = Draw.open("cup"), model = Model { lines }
   for _ in 0..command_count {
     if has_corrections and rng.below(3) == 0 {
@@ -284,6 +302,33 @@ test "sessions on small draws agree with the model" (seed: u64, rounds: Rounds) 
 
 test "a long session on a draw whose places fill several pages agrees with the model" {
   play(each(1, 2), 256, 1000, has_corrections: each(false, true))
+}
+
+test "taking back what a refusal lists, in that order, clears the way" (seed: u64, rounds: Rounds) {
+  var rng = random.new(seed)
+  lines = create_draw(edit rng, 2 << rounds)
+  var draw = Draw.open("cup"), model = Model { lines }
+  for _ in 0..4 * lines.size {
+    words = next_command(edit rng, model)
+    if words[0] is "result" | "withdraw" and model.run(words) {
+      _ = run_line(edit draw, words.join(" "))
+    }
+  }
+
+  while rng.choice(model.now.records(lines)) is some(record) {
+    resting = model.resting_on(record)
+    if not resting.is_empty() {
+      expect not check_correction(edit draw, edit model, taking_back(record))
+    }
+
+    for entered in resting + [record] {
+      expect check_correction(edit draw, edit model, taking_back(entered))
+    }
+
+    expect_session_shows(edit draw, model)
+  }
+
+  expect run_line(edit draw, "show") == :say(draws.describe_committed("cup"))
 }
 
 // These are the characters that mean something to a shell, and a few that don't.
