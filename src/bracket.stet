@@ -384,6 +384,13 @@ fn have_met(pages: [Page], match_at: Size, first: Player, second: Player) -> Boo
       or (top.has_playing(second) and bottom.has_playing(first)))
 }
 
+// Stores a score, if there is one, and returns the `score_at` of an Entry that has it.
+fn add_score(edit pages: Pages, line_count: LineCount, score: Str) -> u64 {
+  require first_text_page(line_count) < pages.current.size
+
+  if score.is_empty() { 0 } else { u64(sheet.add_text(edit pages, line_count, score)) }
+}
+
 // Enters the result of the match between two players. Returns false if they have none to play.
 pub fn record_result(
   edit pages: Pages,
@@ -422,8 +429,12 @@ pub fn record_result(
   if not have_met(pages.current, match_at, winner, loser) { return false }
   if place(pages.current, match_at) is not :open { return false }
 
-  score_at = if score.is_empty() { 0 } else { sheet.add_text(edit pages, line_count, score) }
-  entry = Entry { player: winner, arrival: :win, score_at: u64(score_at) }
+  entry = Entry {
+    player: winner,
+    arrival: :win,
+    score_at: add_score(edit pages, line_count, score),
+  }
+
   advance(edit pages, line_count, match_at, entry)
   true
 }

@@ -49,6 +49,41 @@ pub fn erase(edit pages: Pages, line_count: LineCount, match_at: Size) {
   retreat(edit pages, line_count, match_at)
 }
 
+// Gives a match that no entry rests on to the player who had lost it.
+pub fn overturn(
+  edit pages: Pages,
+  line_count: LineCount,
+  winner: Player,
+  loser: Player,
+  score: Str,
+) {
+  require winner < line_count, loser < line_count, first_text_page(line_count) < pages.current.size
+
+  erase(edit pages, line_count, meeting_match(line_count, winner, loser))
+  _ = record_result(edit pages, line_count, winner, loser, score)
+}
+
+// Replaces the score of a match that has a result. Returns false if it has that score already.
+pub fn rescore(edit pages: Pages, line_count: LineCount, match_at: Size, score: Str) -> Bool {
+  require 1 <= match_at < line_count, first_text_page(line_count) < pages.current.size
+
+  occupant = place(pages.current, match_at)
+  entry = occupant.entry() else panic("the match has a result")
+  is_stored = if score.is_empty() {
+    entry.score_at == 0
+  } else {
+    entry.score_at != 0 and sheet.text_at(pages.current, line_count, entry.score_at) == score
+  }
+
+  if is_stored { return false }
+  scored = Entry { ..entry, score_at: add_score(edit pages, line_count, score) }
+
+  // The winner may have withdrawn from the next round.
+  value = if occupant is :withdrawn(_) { Place.withdrawn(scored) } else { Place.playing(scored) }
+  set_place(edit pages, line_count, match_at, value)
+  true
+}
+
 // Finds the place from which a player withdrew.
 pub fn find_withdrawal(pages: [Page], line_count: LineCount, player: Player) -> Size? {
   require player < line_count, first_text_page(line_count) < pages.size

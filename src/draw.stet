@@ -66,6 +66,12 @@ fn Draw.standing(self, player: Player) -> Text {
   wording.describe_player(@store.pages.current, @roster, player)
 }
 
+fn check_printable(score: Str) {
+  if not rosters.is_printable(score) {
+    fail Refused { reason: "the score has a control character" }
+  }
+}
+
 // Enters a result, and says what came of it.
 pub fn Draw.enter_result(edit self, winner_name: Str, loser_name: Str, score: Str) -> Text {
   spec before = old @store.pages.current
@@ -89,10 +95,7 @@ pub fn Draw.enter_result(edit self, winner_name: Str, loser_name: Str, score: St
     fail Refused { reason: "a match takes two different players" }
   }
 
-  if not rosters.is_printable(score) {
-    fail Refused { reason: "the score has a control character" }
-  }
-
+  check_printable(score)
   if not bracket.record_result(edit @store.pages, @roster.line_count, winner, loser, score) {
     fail Refused {
       reason: "they have no match to play: {@standing(winner)}, and {@standing(loser)}",
@@ -140,6 +143,22 @@ fn Draw.check_nothing_rests_on(self, match_at: Size) {
   if entries.is_empty() { return }
   listed = entries.map(entered => wording.describe_entered(@store.pages.current, @roster, entered))
   fail Refused { reason: "first take back: {listed.join("; ")}" }
+}
+
+// Replaces the result between two players, and says which matches that changed.
+pub fn Draw.correct(edit self, winner_name: Str, loser_name: Str, score: Str) -> Text {
+  (winner, loser) = (@player(winner_name), @player(loser_name))
+  check_printable(score)
+  match_at = @match_played(winner, loser)
+  earlier = wording.excerpt(@store.pages.current, @roster, match_at)
+  if sheet.place(@store.pages.current, match_at).entry()?.player != winner {
+    @check_nothing_rests_on(match_at)
+    bracket.overturn(edit @store.pages, @roster.line_count, winner, loser, score)
+  } else if not bracket.rescore(edit @store.pages, @roster.line_count, match_at, score) {
+    return "nothing to correct"
+  }
+
+  wording.describe_changes(@store.pages.current, @roster, earlier)
 }
 
 // Takes back the result between two players, and says which matches that changed.

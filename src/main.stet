@@ -32,6 +32,7 @@ type Command =
   | show  // print the draw as it was last committed
   | result(winner: Text, loser: Text, score: List<Text>)  // enter a result, and commit it
   | withdraw(player: Text)  // withdraw a player, and commit that
+  | correct(winner: Text, loser: Text, score: List<Text>)  // replace a result, and commit it
   | erase(player: Text, opponent: Text)  // take back the result between them, and commit that
   | reinstate(player: Text)  // take back a withdrawal, and commit that
   | session  // read edits, savepoints and commits from standard input (try help there)
@@ -96,6 +97,8 @@ fn run(folder: Path, command: Command) {
     :result(winner, loser, score) =>
       edit_once(folder, (edit opened) => opened.enter_result(winner, loser, score.join(" ")))
     :withdraw(player) => edit_once(folder, (edit opened) => opened.withdraw(player))
+    :correct(winner, loser, score) =>
+      edit_once(folder, (edit opened) => opened.correct(winner, loser, score.join(" ")))
     :erase(first, second) => edit_once(folder, (edit opened) => opened.erase(first, second))
     :reinstate(player) => edit_once(folder, (edit opened) => opened.reinstate(player))
     :session => run_session(folder)

@@ -575,3 +575,51 @@ test "if both players of a match dropped out, the second is reinstated first" wi
     expect stored_pages() == before
   })
 }
+
+test "a new winner gets the old one's walkovers, and the title" with scenarios {
+  with_draw(() => {
+    enter_title_by_walkovers()
+    expect run_command(`cup correct 'flo ray' gus '"7-5  7-5"' 6-0`) == printed("""
+      quarterfinals: Gus beat Flo Ray 6-4 -> Flo Ray beat Gus "7-5  7-5" 6-0
+      semifinals: Gus has a walkover against Di (withdrawn) -> Flo Ray has a walkover against Di (withdrawn)
+      final: Gus has a walkover against Ann (withdrawn) -> Flo Ray has a walkover against Ann (withdrawn)
+      champion: Gus -> Flo Ray
+      """)
+  })
+}
+
+test "a new score changes nothing else, though the winner has since withdrawn" with scenarios {
+  with_draw(() => {
+    enter_title_by_walkovers()
+    before = run_command("cup show").stdout
+    expect run_command("cup correct Di Ed 6-1")
+      == printed("quarterfinals: Di beat Ed -> Di beat Ed 6-1")
+    expect run_command("cup show").stdout == before.replace("Di beat Ed", "Di beat Ed 6-1")
+  })
+}
+
+test "a correct that's refused, or has nothing to correct, stores nothing" with scenarios {
+  with_draw(() => {
+    enter_title_by_walkovers()
+    before = stored_pages()
+    (words, outcome) = each(
+      ("Gus 'Flo Ray' 6-4", printed("nothing to correct")),
+      ("Bo Cy", printed("nothing to correct")),
+      ("Gus Di", failed(1, "there's no result between them")),
+      ("Bo Bo", failed(1, "there's no result between them")),
+      ("Bo Cy '6-4\n6-3'", failed(1, "the score has a control character")),
+      ("Bo Ann", failed(1, "first take back: Ann withdrew in the final")),
+    )
+    expect run_command("cup correct {words}") == outcome
+    expect stored_pages() == before
+  })
+}
+
+test "both helps list the corrections" with scenarios {
+  with_draw(() => {
+    help = run_command(each("--help", "cup session"), input: "help\n").stdout
+    for usage in ["correct WINNER LOSER [SCORE", "erase PLAYER ", "reinstate PLAYER"] {
+      expect help.contains(usage)
+    }
+  })
+}

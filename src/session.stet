@@ -7,18 +7,19 @@ import ./wording
 import ./words
 
 const help = """
-  result WINNER LOSER [SCORE]  enter a result
-  withdraw PLAYER              withdraw a player, so that the opponent advances
-  erase PLAYER PLAYER          take back the result between two players
-  reinstate PLAYER             take back a withdrawal
-  savepoint NAME               set a mark
-  rollback to NAME             undo all that came after the mark, which stays set
-  release NAME                 forget the mark and later ones, but keep the edits
-  rollback                     undo all that came after the last commit
-  commit                       store the edits, and forget every mark
-  show                         print the draw, with the edits so far
-  status                       list the marks, and say whether there's anything to commit
-  quit                         leave, and drop what isn't committed
+  result WINNER LOSER [SCORE]   enter a result
+  withdraw PLAYER               withdraw a player, so that the opponent advances
+  correct WINNER LOSER [SCORE]  replace the result between two players
+  erase PLAYER PLAYER           take back the result between two players
+  reinstate PLAYER              take back a withdrawal
+  savepoint NAME                set a mark
+  rollback to NAME              undo all that came after the mark, which stays set
+  release NAME                  forget the mark and later ones, but keep the edits
+  rollback                      undo all that came after the last commit
+  commit                        store the edits, and forget every mark
+  show                          print the draw, with the edits so far
+  status                        list the marks, and say whether there's anything to commit
+  quit                          leave, and drop what isn't committed
   Put double quotes around a name that has a space or an apostrophe.
   """
 
@@ -49,6 +50,7 @@ pub fn run_line(edit draw: Draw, line: [u8]) -> Reply {
     ["quit"] => return :quit
     ["result", winner, loser, score] => draw.enter_result(winner, loser, score)
     ["withdraw", player] => draw.withdraw(player)
+    ["correct", winner, loser, score] => draw.correct(winner, loser, score)
     ["erase", first, second] => draw.erase(first, second)
     ["reinstate", player] => draw.reinstate(player)
     ["savepoint", name] => set_savepoint(edit draw, name)

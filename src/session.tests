@@ -23,7 +23,8 @@ fn Facts.victory(self, one: Text, other: Text, round: Int) -> Text? {
   if one == "?" { return none }
   if other == "bye" { return "{one} has a bye" }
   if @withdrawals.get(other) == round { return "{one} has a walkover against {other} (withdrawn)" }
-  "{one} beat {other} {try @scores.get((one, other))}"
+  score = try @scores.get((one, other))
+  if score.is_empty() { "{one} beat {other}" } else { "{one} beat {other} {score}" }
 }
 
 fn Facts.fixtures(self, lines: [Text]) -> List<Fixture> {
@@ -166,6 +167,11 @@ fn Model.reinstate(edit self, player: Text) {
 fn Model.put_right(edit self, words: [Text]) -> Text {
   earlier = @now.fixtures(@lines)
   match words {
+    ["correct", winner, loser, score] => {
+      if @now.scores.get((winner, loser)) == score { return "nothing to correct" }
+      if not @now.scores.has((winner, loser)) { @erase(winner, loser) }
+      @now.scores[(winner, loser)] = score
+    }
     ["erase", one, other] => @erase(one, other)
     ["reinstate", player] => @reinstate(player)
     else => panic("the test makes no other correction")
@@ -241,6 +247,10 @@ fn next_correction(edit rng: random.Rng, model: Model) -> List<Text> {
 
   var words = taking_back(record)
   rng.shuffle(edit words[1..])
+  if words is ["erase", one, other] and rng.below(3) > 0 {
+    return ["correct", one, other, pick(edit rng, ["", "6-4", "7-5", "6".repeat(3000)])]
+  }
+
   words
 }
 
@@ -391,7 +401,9 @@ test "whatever follows the names is stored as typed, but for spacing and one pai
   // Both ends are often the same, so that many scores are enclosed.
   opening = ends[..1].filter_map(end => end)
   rest = opening + middle + (if ends[1] is some(closing) { [closing] } else { opening })
-  line = " result\tAnn  {quoting.word} {spell(rest)}"
+  command = each("result", "correct")
+  if command == "correct" { _ = draw.enter_result(name, "Ann", "6-0") }
+  line = " {command}\tAnn  {quoting.word} {spell(rest)}"
   score = expected_score(rest) else {
     expect run_line(edit draw, line) fails Refused { reason: "the score has a control character" }
     return

@@ -4,13 +4,13 @@ import shlex
 const blanks = ascii_set(" \t")
 const separators = ascii_set(" \t\r\n")  // This is where shlex ends a word.
 
-// A result's fourth and last word is its score, which may be empty. Returns none if a quote is left
-// open in any other word.
+// The fourth and last word of `result` or `correct` is its score, which may be empty. Returns none
+// if a quote is left open in any other word.
 pub fn split(line: Str) -> List<Text>? {
   var end = 0
   for _ in 0..3 { end = end_of_word(line, end) }
   var words = try shlex.split(line[..end])
-  if words is ["result", _, _] {
+  if words is ["result" | "correct", _, _] {
     words.push(read_score(line[end..]))
   } else {
     words.append(try shlex.split(line[end..]))

@@ -12,7 +12,7 @@ table Piece    | text: Str {
 
 fn spell(pieces: [Piece]) -> Text { pieces.map(piece => piece.text).join("") }
 
-test "any line but a result is split as a shell would split it" (pieces: List<Piece>) {
+test "any line that has no score is split as a shell would split it" (pieces: List<Piece>) {
   line = each("", "savepoint ", "rollback to ") + spell(pieces)
   expect split(line) == shlex.split(line)
 }
@@ -20,7 +20,7 @@ test "any line but a result is split as a shell would split it" (pieces: List<Pi
 test "a score starts at the first gap that a shell would see after both names" (
   pieces: List<Piece>,
 ) {
-  line = "result {spell(pieces)}"
+  line = "{each("result", "correct")} {spell(pieces)}"
   for end in 0..=line.size {
     if end < line.size and line[end] is not ' ' | '\t' | '\r' { continue }
     if shlex.split(line[..end]) is some(start) and start.size == 3 {
