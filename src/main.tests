@@ -64,7 +64,16 @@ test "a damaged draw isn't shown, edited or replaced" with scenarios {
     var damaged = stored_pages()
     damaged[5000] ^= 1
     write_file("cup/pages", damaged)
-    command = each("show", "result Bo Cy", "withdraw Bo", "session", "new")
+    command = each(
+      "show",
+      "result Bo Cy",
+      "withdraw Bo",
+      "correct Bo Cy",
+      "erase Bo Cy",
+      "reinstate Bo",
+      "session",
+      "new",
+    )
     expect run_command("cup {command}", input: entrants)
       == failed(3, "the draw is damaged: page 1 doesn't match its checksum")
     expect stored_pages() == damaged
@@ -621,5 +630,148 @@ test "both helps list the corrections" with scenarios {
     for usage in ["correct WINNER LOSER [SCORE", "erase PLAYER ", "reinstate PLAYER"] {
       expect help.contains(usage)
     }
+  })
+}
+
+// A script that printed some answers before a line was refused.
+fn stopped(answers: Str, message: Str) -> CommandResult {
+  CommandResult { ..failed(1, message), stdout: "{answers}\n" }
+}
+
+test "a referee puts right a wrong winner, wrong scores and a wrong withdrawal" with scenarios {
+  with_machine(() => {
+    expect run_command("cup new", input: "Ann\nBo\nCy\nDi\nEd\nFlo\nGus\nHal\n").exit_code == 0
+    enter_all([
+      "result Ann Bo 6-4 6-3",
+      "result Cy Di 7-5 7-5",
+      "withdraw Cy",
+      "result Ed Flo 6-0 6-0",
+      "result Gus Hal 6-1 6-1",
+      "result Ed Gus 6-2 6-2",
+    ])
+
+    expect run_command("cup correct bo ann 6-4 6-3") == printed("""
+      quarterfinals: Ann beat Bo 6-4 6-3 -> Bo beat Ann 6-4 6-3
+      semifinals: Ann has a walkover against Cy (withdrawn) -> Bo has a walkover against Cy (withdrawn)
+      final: Ann v Ed -> Bo v Ed
+      """)
+
+    expect run_session_of("""
+      result Bo Ed 7-6 7-6
+      correct Ed Flo 6-0  2-0 ret'd
+      correct Gus Hal
+      commit
+      correct Ed Flo 6-0 2-0 ret'd
+      status
+      correct Flo Ed 6-0 6-0
+      """)
+      == stopped(
+        """
+          Bo beat Ed 7-6 7-6
+          Bo is the champion
+          quarterfinals: Ed beat Flo 6-0 6-0 -> Ed beat Flo 6-0 2-0 ret'd
+          quarterfinals: Gus beat Hal 6-1 6-1 -> Gus beat Hal
+          committed
+          nothing to correct
+          no savepoints
+          nothing to commit
+          """,
+        "line 7: first take back: Bo beat Ed in the final; Ed beat Gus in the semifinals",
+      )
+
+    expect run_command("cup erase Di Cy")
+      == failed(1, "first take back: Bo beat Ed in the final; Cy withdrew in the semifinals")
+
+    expect run_session_of("""
+      erase Ed Bo
+      savepoint s
+      reinstate Cy
+      rollback to s
+      erase Ann Bo
+      commit
+      result Ann Bo
+      erase Ann Cy
+      """)
+      == stopped(
+        """
+          final: Bo beat Ed 7-6 7-6 -> Bo v Ed
+          champion: Bo -> ?
+          set savepoint s
+          semifinals: Bo has a walkover against Cy (withdrawn) -> Bo v Cy
+          final: Bo v Ed -> ? v Ed
+          back at savepoint s: restored page 1
+          quarterfinals: Bo beat Ann 6-4 6-3 -> Ann v Bo
+          semifinals: Bo has a walkover against Cy (withdrawn) -> ? v Cy (withdrawn)
+          final: Bo v Ed -> ? v Ed
+          committed
+          Ann beat Bo
+          Ann has a walkover against Cy (withdrawn)
+          Ann is in the final
+          """,
+        "line 8: there's no result between them",
+      )
+
+    expect run_command("cup reinstate Cy") == printed("semifinals: ? v Cy (withdrawn) -> ? v Cy")
+
+    expect run_session_of("""
+      show
+      reinstate cy
+      """)
+      == stopped(
+        """
+          quarterfinals:
+            Ann v Bo
+            Cy beat Di 7-5 7-5
+            Ed beat Flo 6-0 2-0 ret'd
+            Gus beat Hal
+          semifinals:
+            ? v Cy
+            Ed beat Gus 6-2 6-2
+          final:
+            ? v Ed
+          champion: ?
+          """,
+        "line 2: Cy hasn't withdrawn",
+      )
+  })
+}
+
+test "whatever fails, a correction and its walkovers are stored together or not at all"
+    with scenarios {
+  with_draw(() => {
+    enter_title_by_walkovers()
+    correction = each("correct 'Flo Ray' Gus 7-5", "erase Gus 'Flo Ray'", "reinstate Di")
+    check_all_or_nothing("cup {correction}", reads: ["cup show"])
+  })
+}
+
+// The journal then has a page that the commit writes again as it was.
+test "whatever fails, edits that cancel out leave the draw as it was" with scenarios {
+  with_draw(() => {
+    before = stored_pages()
+    _ = simulate(() => run_session_of("withdraw Bo\nreinstate Bo\ncommit\n"))
+    expect run_command("cup show").exit_code == 0
+    expect stored_pages() == before
+  })
+}
+
+table Contested       | arguments: Str {
+  show                | "cup show"
+  overturn            | "cup correct Cy Bo 7-5"
+  rescore             | "cup correct Bo Cy 6-0"
+  erase               | "cup erase Bo Cy"
+  next_result         | "cup result Bo Ann"
+  next_withdrawal     | "cup withdraw Bo"
+  reinstate           | "cup reinstate Ed"
+  opponent_withdrawal | "cup withdraw Di"
+}
+
+test "a correction and another command at once act as if one ran after the other" (
+  first: Contested,
+  second: Contested,
+) with scenarios {
+  with_draw(() => {
+    enter_all(["result Bo Cy 6-4", "withdraw Ed"])
+    check_concurrent(first.arguments, second.arguments, reads: ["cup show"], busy: ["is busy"])
   })
 }
