@@ -8,7 +8,7 @@ import ./sheet {
   place, same_texts, set_place,
 }
 
-part corrections, proofs/bracket
+part corrections, proofs/bracket, proofs/retreat
 
 // Whether a match's outcome follows from the two places that feed it.
 fn follows(top: Place, bottom: Place, outcome: Place) -> Bool {
@@ -250,12 +250,15 @@ spec fn has_advanced(pages: [Page], match_at: Size, player: Player, arrival: Arr
 
 // Whether the winner of this match has this score, where "" is none.
 spec fn has_score(pages: [Page], line_count: LineCount, match_at: Size, score: Str) -> Bool {
-  place(pages, match_at) is :playing(entry)
-    and if score.is_empty() {
-      entry.score_at == 0
-    } else {
-      entry.score_at != 0 and has_text(pages, line_count, entry.score_at, score)
-    }
+  place(pages, match_at) is :playing(entry) and is_score(pages, line_count, entry.score_at, score)
+}
+
+spec fn is_score(pages: [Page], line_count: LineCount, score_at: u64, score: Str) -> Bool {
+  if score.is_empty() {
+    score_at == 0
+  } else {
+    score_at != 0 and has_text(pages, line_count, score_at, score)
+  }
 }
 
 // Whether every place that was taken is still as it was, apart from the one at `but`.

@@ -1,6 +1,9 @@
 // A draw in its folder: the rules and the store put together.
 import io
-import ./bracket { is_ready, is_result, is_sound, is_waiting, is_withdrawal }
+import ./bracket {
+  has_played, has_result, is_built_on, is_correction, is_erasure, is_ready, is_reinstatement,
+  is_result, is_sound, is_waiting, is_withdrawal, player_at, withdrawn_at,
+}
 import ./pages { same_marks }
 import ./roster as rosters { Roster }
 import ./sheet { Player }
@@ -139,7 +142,10 @@ fn Draw.match_played(self, first: Player, second: Player) -> Size {
 }
 
 fn Draw.check_nothing_rests_on(self, match_at: Size) {
-  entries = bracket.entries_resting_on(@store.pages.current, match_at)
+  require 1 <= match_at < @roster.line_count
+  claim fails == is_built_on(@store.pages.current, match_at)
+
+  entries = bracket.entries_resting_on(@store.pages.current, @roster.line_count, match_at)
   if entries.is_empty() { return }
   listed = entries.map(entered => wording.describe_entered(@store.pages.current, @roster, entered))
   fail Refused { reason: "first take back: {listed.join("; ")}" }
@@ -147,6 +153,30 @@ fn Draw.check_nothing_rests_on(self, match_at: Size) {
 
 // Replaces the result between two players, and says which matches that changed.
 pub fn Draw.correct(edit self, winner_name: Str, loser_name: Str, score: Str) -> Text {
+  spec before = old @store.pages.current
+  claim identical(@roster, old @roster) and same_marks(@store.pages, old @store.pages)
+  claim if fails { @store.pages.current == before }
+  claim if succeeds { result != "committed" }
+  claim if succeeds {
+    @roster.find(winner_name) is some(winner)
+      and @roster.find(loser_name) is some(loser)
+      and any at in 1..@roster.line_count { has_played(before, at, winner, loser) }
+  }
+
+  claim if @roster.find(winner_name) is some(winner) and @roster.find(loser_name) is some(loser) {
+    every at in 1..@roster.line_count {
+      if has_played(before, at, winner, loser) {
+        succeeds
+            == (rosters.is_printable(score)
+              and (player_at(before, at) == winner or not is_built_on(before, at)))
+          and (fails
+            or is_correction(before, @store.pages.current, @roster.line_count, at, winner, score))
+          and (not has_result(before, @roster.line_count, at, winner, score)
+            or identical(@store.pages, old @store.pages))
+      }
+    }
+  }
+
   (winner, loser) = (@player(winner_name), @player(loser_name))
   check_printable(score)
   match_at = @match_played(winner, loser)
@@ -163,6 +193,25 @@ pub fn Draw.correct(edit self, winner_name: Str, loser_name: Str, score: Str) ->
 
 // Takes back the result between two players, and says which matches that changed.
 pub fn Draw.erase(edit self, first_name: Str, second_name: Str) -> Text {
+  spec before = old @store.pages.current
+  claim identical(@roster, old @roster) and same_marks(@store.pages, old @store.pages)
+  claim if fails { @store.pages.current == before }
+  claim if succeeds { result != "committed" }
+  claim if succeeds {
+    @roster.find(first_name) is some(first)
+      and @roster.find(second_name) is some(second)
+      and any at in 1..@roster.line_count { has_played(before, at, first, second) }
+  }
+
+  claim if @roster.find(first_name) is some(first) and @roster.find(second_name) is some(second) {
+    every at in 1..@roster.line_count {
+      if has_played(before, at, first, second) {
+        fails == is_built_on(before, at)
+          and (fails or is_erasure(before, @store.pages.current, @roster.line_count, at))
+      }
+    }
+  }
+
   match_at = @match_played(@player(first_name), @player(second_name))
   @check_nothing_rests_on(match_at)
   earlier = wording.excerpt(@store.pages.current, @roster, match_at)
@@ -172,6 +221,24 @@ pub fn Draw.erase(edit self, first_name: Str, second_name: Str) -> Text {
 
 // Takes back a player's withdrawal, and says which matches that changed.
 pub fn Draw.reinstate(edit self, name: Str) -> Text {
+  spec before = old @store.pages.current
+  claim identical(@roster, old @roster) and same_marks(@store.pages, old @store.pages)
+  claim if fails { @store.pages.current == before }
+  claim if succeeds { result != "committed" }
+  claim if succeeds {
+    @roster.find(name) is some(player)
+      and any at in 2..2 * @roster.line_count { withdrawn_at(before, at) == player }
+  }
+
+  claim if @roster.find(name) is some(player) {
+    every at in 2..2 * @roster.line_count {
+      if withdrawn_at(before, at) == player {
+        fails == is_built_on(before, at / 2)
+          and (fails or is_reinstatement(before, @store.pages.current, @roster.line_count, at))
+      }
+    }
+  }
+
   player = @player(name)
   own = bracket.find_withdrawal(@store.pages.current, @roster.line_count, player)
     else fail Refused { reason: "{@roster.names[player]} hasn't withdrawn" }

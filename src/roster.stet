@@ -32,7 +32,12 @@ pub type Roster {
 pub data InvalidRoster { problem: Text }
 
 // Whether a name or a score can be stored, and shown on a terminal.
-pub fn is_printable(text: Str) -> Bool { text.chars.all(char => not char.is_unsafe_to_print()) }
+pub fn is_printable(text: Str) -> Bool {
+  // A line feed would end the text early in the pages.
+  claim if result { not text.bytes.has('\n') }
+
+  text.chars.all(char => not char.is_unsafe_to_print())
+}
 
 fn plain_char(char: Char) -> Char {
   match char {

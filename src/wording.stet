@@ -103,8 +103,13 @@ pub fn excerpt(pages: [Page], roster: Roster, match_at: Size) -> Excerpt {
 
 // Lists what has changed since an excerpt was taken, earliest round first.
 pub fn describe_changes(pages: [Page], roster: Roster, earlier: Excerpt) -> Text {
+  // A session keeps that answer for a commit.
+  claim result != "committed"
+
   var changes = List<Text>()
   for (match_at, was) in earlier.lines {
+    invariant every change in changes { change.bytes.has(':') }
+
     now = describe_match(pages, roster, match_at)
     if now != was { changes.push("{round_of(match_at)}: {was} -> {now}") }
   }
@@ -114,6 +119,7 @@ pub fn describe_changes(pages: [Page], roster: Roster, earlier: Excerpt) -> Text
     changes.push("champion: {label(roster, earlier.champion)} -> {label(roster, champion)}")
   }
 
+  prove changes.is_empty() or changes.join("\n").bytes.has(':')
   changes.join("\n")
 }
 

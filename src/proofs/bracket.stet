@@ -81,7 +81,7 @@ proof fn meet_where_paths_join(
   joint: Size,
 ) {
   require is_sound(pages, line_count), 1 <= match_at < line_count
-  require is_ready(pages, match_at, first, second)
+  require first != second, is_in_match(pages, match_at, first), is_in_match(pages, match_at, second)
   require paths_join_at(line_count + first, line_count + second, joint)
   claim match_at == joint
 
