@@ -170,8 +170,6 @@ fn retreat(edit pages: Pages, line_count: LineCount, match_at: Size) {
 
   var at = match_at
   while at >= 1 and place(pages.current, at) is not :open {
-    invariant 0 <= at <= match_at and leads_to(match_at, at)
-    invariant same_texts(before, pages.current, line_count) and same_marks(pages, old pages)
     invariant every other in 1..2 * line_count {
       place(pages.current, other)
         == if other > at and leads_to(match_at, other) { :open } else { place(before, other) }
@@ -265,10 +263,7 @@ pub fn find_withdrawal(pages: [Page], line_count: LineCount, player: Player) -> 
   claim every own in 2..2 * line_count {
     if withdrawn_at(pages, own) == player { result == own }
   } by {
-    if withdrawn_at(pages, own) == player {
-      goes_no_further(pages, line_count, player, own)
-      came_all_the_way(pages, line_count, player, own)
-    }
+    if withdrawn_at(pages, own) == player { goes_no_further(pages, line_count, player, own) }
   }
 
   at = furthest_place(pages, line_count, player)

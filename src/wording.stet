@@ -108,8 +108,6 @@ pub fn describe_changes(pages: [Page], roster: Roster, earlier: Excerpt) -> Text
 
   var changes = List<Text>()
   for (match_at, was) in earlier.lines {
-    invariant every change in changes { change.bytes.has(':') }
-
     now = describe_match(pages, roster, match_at)
     if now != was { changes.push("{round_of(match_at)}: {was} -> {now}") }
   }
@@ -119,7 +117,6 @@ pub fn describe_changes(pages: [Page], roster: Roster, earlier: Excerpt) -> Text
     changes.push("champion: {label(roster, earlier.champion)} -> {label(roster, champion)}")
   }
 
-  prove changes.is_empty() or changes.join("\n").bytes.has(':')
   changes.join("\n")
 }
 

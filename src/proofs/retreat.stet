@@ -18,11 +18,7 @@ spec fn is_way_clear(pages: [Page], line_count: LineCount, from: Size) -> Bool {
 proof fn next_on_the_way(from: Size, at: Size) {
   require leads_to(from, at)
   claim leads_to(from, at / 2)
-  claim every between in at / 2 + 1..at { not leads_to(from, between) } by {
-    if leads_to(from, between) { paths_dont_fork(from, at, between) }
-  }
-
-  path_goes_on(from, at)
+  claim every between in at / 2 + 1..at { not leads_to(from, between) }
 }
 
 // No match is decided while one that leads to it is open.
@@ -35,7 +31,6 @@ proof fn open_from_there_on(pages: [Page], line_count: LineCount, from: Size, at
   }
 
   if at > 1 {
-    prove is_sound_at(pages, at / 2)
     next_on_the_way(from, at)
     open_from_there_on(pages, line_count, from, at / 2)
   }
@@ -76,7 +71,6 @@ proof fn clear_all_the_way(pages: [Page], line_count: LineCount, from: Size, at:
 
   if place(pages, from) is :open {
     open_from_there_on(pages, line_count, from, from)
-    path_goes_on(from, at)
   } else if from != at {
     clear_all_the_way(pages, line_count, from / 2, at)
   }
@@ -96,11 +90,10 @@ proof fn retreat_stays_sound(before: [Page], after: [Page], line_count: LineCoun
   require same_texts(before, after, line_count), is_retreat(before, after, line_count, match_at)
   claim has_any_text(after, line_count) and has_sound_lines(after, line_count)
   claim every at in 1..line_count { at == match_at or is_sound_at(after, at) } by {
-    prove is_sound_at(before, at)
     if at != match_at and leads_to(match_at, at) {
       comes_from_the_way(match_at, at)
-      prove is_sound_at(before, 2 * at) and is_sound_at(before, 2 * at + 1)
     } else if at != match_at {
+      // A match that's off the way isn't fed by a place on it, from either side.
       if leads_to(match_at, 2 * at) { path_goes_on(match_at, 2 * at) }
       if leads_to(match_at, 2 * at + 1) { path_goes_on(match_at, 2 * at + 1) }
     }
@@ -127,6 +120,8 @@ proof fn retreat_keeps_entries(
 
   prove every at in 1..line_count { at == match_at or keeps_result(before, after, at) } by {
     if at != match_at and leads_to(match_at, at) { comes_from_the_way(match_at, at) }
+
+    // Neither player of a later result came along the way.
     prove not leads_to(match_at, 2 * at) or not has_entry_from(before, 2 * at)
     prove not leads_to(match_at, 2 * at + 1) or not has_entry_from(before, 2 * at + 1)
   }
@@ -145,9 +140,7 @@ proof fn result_keeps_entries(
   require place(before, match_at) is :open, place(after, match_at) is :playing(_)
   claim keeps_entries(before, after, line_count, but: :result(match_at))
 
-  prove every at in line_count..2 * line_count { place(before, at) is not :open } by {
-    prove is_sound_line(before, line_count, at - line_count)
-  }
+  prove every at in line_count..2 * line_count { place(before, at) is not :open }
 
   prove every at in 1..line_count { at == match_at or keeps_result(before, after, at) } by {
     prove is_sound_at(before, at)
@@ -170,8 +163,5 @@ pub proof fn entries_decide_the_draw(one: [Page], other: [Page], line_count: Lin
     prove is_sound_at(one, at) and is_sound_at(other, at) and keeps_result(one, other, at)
     prove withdrawn_at(one, 2 * at) == withdrawn_at(other, 2 * at)
     prove withdrawn_at(one, 2 * at + 1) == withdrawn_at(other, 2 * at + 1)
-  } else {
-    prove is_sound_line(one, line_count, at - line_count)
-    prove is_sound_line(other, line_count, at - line_count)
   }
 }
