@@ -6,7 +6,7 @@ as `draw`.
 
 ## Using it
 A draw lives in a folder. Make one from its lines, top to bottom. There have to be 2, 4, 8, 16 … of
-them, and a line that says `bye` is empty. `result` and `withdraw` each commit at once.
+them, and a line that says `bye` is empty. Outside a session, each edit commits at once.
 
     printf '%s\n' Ann bye Bo Cy Di Ed 'Flo Ray' Gus | draw cup new
     draw cup result Bo Cy 6-4 6-3
@@ -40,6 +40,30 @@ the loser's name, such as `6-4 2-0 ret'd`, without the spaces and tabs at its en
 typed, except that each run of spaces and tabs becomes one space. But if it begins and ends with the
 same quote mark, and has no other of that mark, exactly what's between the two is stored.
 
+### Putting a mistake right
+These three edits work as commands and in a session, whether or not the entry has been committed.
+
+| Edit | What it does |
+|-|-|
+| `correct WINNER LOSER [SCORE]` | Replaces the result between the two, and its score. With no score, the match has none |
+| `erase PLAYER PLAYER` | Takes back the result between the two, named in either order |
+| `reinstate PLAYER` | Takes back a withdrawal, and leaves that match undecided |
+
+Each prints the lines of `show` that it changed, or `correct` says `nothing to correct`:
+
+    $ draw cup correct Cy Bo 6-4 6-3
+    quarterfinals: Bo beat Cy 6-4 6-3 -> Cy beat Bo 6-4 6-3
+    semifinals: Ann v Bo -> Ann v Cy
+
+A player who no longer wins a match leaves the later rounds. The walkovers that they had there go to
+the new winner, or wait for whoever comes through.
+
+If a match's winner later played or withdrew, that entry rests on the match, and so does all that
+rests on its own match. Then only the score can be corrected. Anything else is refused with the
+entries to take back first, in order, as in
+`first take back: Bo beat Ed in the final; Cy withdrew in the semifinals`.
+
+### Exit codes
 | Exit code | Meaning |
 |-|-|
 | 1 | An edit or a list was refused, or a session ended with edits that weren't committed |
@@ -66,8 +90,8 @@ commands say that the journal belongs to another copy, and change nothing. Only 
 journal, to keep the backup.
 
 In src/, pages.stet has the savepoints, store.stet the commit and recovery, sheet.stet the layout
-and bracket.stet the rules, whose lemmas are in src/proofs/. Loading a draw of 262,144 players takes
-about 50 ms.
+and bracket.stet and corrections.stet the rules, whose lemmas are in src/proofs/. Loading a draw of
+262,144 players takes about 50 ms.
 
 ## What's proved
 - **Savepoints.** Going back to a savepoint makes every page what it was when that mark was set,
@@ -84,8 +108,8 @@ about 50 ms.
   nothing until it has seen that the folder's name still leads to the folder that was opened.
 - **Recovery.** It writes every page of the journal and no other, cuts the file to its old size and
   syncs it, all before it removes the journal.
-- **Reports.** A session answers "committed" just when it has committed all its edits. `new`,
-  `result` and `withdraw` report success only after their commit.
+- **Reports.** A session answers "committed" just when it has committed all its edits. `new` and
+  the single edits report success only after their commit.
 - **Names.** An edit's name means the player who has it, or else the only player whose name is like
   it, or else nobody. So the list's own name always reaches its player, and an edit never picks one
   of several lookalikes. Which characters count as alike is only tested.
@@ -95,10 +119,17 @@ about 50 ms.
 - **Withdrawals.** A withdrawal is accepted exactly when the named player has a match left to play.
   The opponent advances, at once or on reaching that match. A player who has withdrawn or lost is in
   no later round.
-- **Nothing else changes.** An edit decides no match but its own, and the walkovers that its winner
-  is then owed. It never changes who won a decided match, a stored name or an earlier score. A
-  session's command that's refused changes no page and no savepoint. `new` only commits to a store
-  that has no pages.
+- **Corrections.** `erase` and `reinstate` are accepted exactly when the pages have that result or
+  withdrawal, and its match has no winner who has since played or withdrawn. So is a `correct` with
+  a printable score, which is also accepted whenever it keeps the winner. Afterward the match is
+  undecided, or has the given winner and score, and every other result, score and withdrawal is as
+  it was. Sound draws with the same lines and entries have the same players, byes and walkovers in
+  every match, so the draw is what it would have been without the mistake. A `correct` that gives
+  the stored winner and score writes no page.
+- **Nothing else changes.** `result` and `withdraw` decide no match but their own, and the walkovers
+  that its winner is then owed. They never change who won a decided match, or an earlier score. No
+  edit changes a stored name. A session's command that's refused changes no page and no savepoint.
+  `new` only commits to a store that has no pages.
 - **Sound draws.** In a sound draw each player starts on their own line, each match's winner came
   from that match and hadn't withdrawn there, and no bye or walkover is still owed. A new draw is
   sound, every edit and rollback keeps it so, and no other kind is committed or shown.
@@ -126,5 +157,7 @@ copy's. A failure is reported as damage.
 - That a session takes a score from its line as it was typed.
 - Which edit or savepoint the words of a command ask for, and the wording of all that's printed,
   including the draw that `show` prints. Random sessions are compared with a model.
+- Which lines a correction prints, which entries its refusal lists, and that taking those back in
+  that order clears the way.
 - That a commit doesn't write a page whose change was rolled back, and that many savepoints don't
   make a commit or a rollback slow.
