@@ -4,8 +4,8 @@
 None.
 
 ## Rules that must always hold
-1. Going back to a savepoint puts every page back as it stood at that mark, and keeps what I did
-   before the mark.
+1. Going back to a savepoint puts every page back as it stood at that mark, and so every name, and
+   keeps what I did before the mark.
 2. Whenever the program is killed, even while it recovers, I get the last committed draw back whole.
    Once it has said that a commit is done, that commit is never lost.
 3. No page of the draw's file changes until its old contents are safe in the journal.
@@ -20,29 +20,38 @@ None.
 9. When it says "committed", the edits are in the draw that had the folder's name as the commit
    began.
 10. A score is stored as I typed it, but for its spacing and one enclosing pair of quotes.
-11. An edit never guesses between two players, and every player can be reached by the name that the
-    list gave.
+11. An edit never guesses between two players, and every player can be reached by their name: the
+    one that the list gave, or else the one from their latest rename.
 12. After a correction, the draw shows what it would if that one entry had been made rightly, or
     never made. Every other result, score and withdrawal stays as I entered it, and so do the byes.
 13. A correction that would take away a match's winner is refused while any entry rests on that
     match. Taking back the entries that it lists, in that order, clears the way.
+14. A rename changes that one player's name and nothing else. Every line, result, score and
+    withdrawal stays, even a score that mentions the old name.
+15. No other edit changes a name.
 
 ## Other rules
 - Two players can't share a name, whatever its case and however its accents were typed, though they
   may differ just in their kinds of apostrophe, hyphen or space. Nobody can be named "bye". A name,
   a score or a savepoint can't have a control character.
+- So `rename` refuses another player's name, and "bye", with exit 1. Two players swap names by way
+  of a third name. A name that a rename has replaced is free for anyone.
+- `rename` refuses a wrong player first, then a new name that's empty, has a control character, is
+  "bye" or is taken.
 - A name that could be several players is refused even if only one of them has a match to play.
 - In the list of players, blank lines, byte-order marks and the spaces around a name don't count. A
   bye can't meet a bye. The program never reorders the list, or adds byes to it.
+- A new name is read the same way, so a tab or a line break around it doesn't count. One inside it
+  is a control character.
 - A score is optional free text, and isn't checked against the rules of tennis. The single
   `result` and `correct` commands join its words with one space, and keep any quotes and spaces in
   them.
 - A correction doesn't ask whether its entry has been committed. One that's undone by another edit,
-  and not by a rollback, still counts as an edit to commit.
+  and not by a rollback, still counts as an edit to commit. So does a rename that another undoes.
 - A wrong name is refused first, then a score with a control character, then a pair who have no
   result or a player who hasn't withdrawn, and last a correction that later entries rest on.
 - `correct` compares scores exactly as they're stored. A score that's replaced or erased is never
-  shown again, but its text stays in the page file.
+  shown again, nor is a name that's replaced, but its text stays in the page file.
 - If a player withdraws before the opponent is known, that's recorded at once, and whoever reaches
   that match later gets a walkover.
 - A player who has lost, has withdrawn or is the champion can't withdraw. If both players in a match
