@@ -44,7 +44,7 @@ test "stored names that no list could have given are reported" {
 
 test "a score that isn't among the texts is reported" {
   var pages = new_draw("Ann\nBo")
-  set_place(edit pages, 2, 1, :playing(Entry { player: 0, arrival: :win, score_at: 100 }))
+  set_place(edit pages, 2, 1, :playing(Entry { player: 0, arrival: :win, text_at: 100 }))
   expect load(pages.current) fails Damaged { problem: "a score can't be read" }
 }
 

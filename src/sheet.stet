@@ -21,8 +21,8 @@ pub type LineCount = Int where 2 <= it <= 1 << 32
 // How a player came to a place.
 pub type Arrival = drawn | win | walkover | bye
 
-// `score_at` is the position of the score's text. It's 0, where the first name is, for no score.
-pub data Entry { player: Player, arrival: Arrival, score_at: u64 = 0 }
+// `text_at` is the position of the score's text. It's 0, where the first name is, for no score.
+pub data Entry { player: Player, arrival: Arrival, text_at: u64 = 0 }
 
 pub type Place = open | bye | playing(Entry) | withdrawn(Entry)
 
@@ -54,15 +54,16 @@ fn encode_place(place: Place) -> (u64, u64) {
   match place {
     :open => (0, 0)
     :bye => (1, 0)
-    :playing(entry) => (2 + entry_bits(entry), entry.score_at)
-    :withdrawn(entry) => (3 + entry_bits(entry), entry.score_at)
+    :playing(entry) => (2 + entry_bits(entry), entry.text_at)
+    :withdrawn(entry) => (3 + entry_bits(entry), entry.text_at)
   }
 }
 
 fn entry_bits(entry: Entry) -> u64 { u64(entry.player) * 16 + u64(Int(entry.arrival)) * 4 }
 
-fn decode_place(bits: u64, score_at: u64) -> Place {
-  entry = Entry { player: u32.wrap(bits / 16), arrival: Arrival.all[Int(bits / 4 % 4)], score_at }
+fn decode_place(bits: u64, position: u64) -> Place {
+  arrival = Arrival.all[Int(bits / 4 % 4)]
+  entry = Entry { player: u32.wrap(bits / 16), arrival, text_at: position }
   match bits % 4 {
     0 => :open
     1 => :bye
@@ -95,9 +96,9 @@ pub fn set_place(edit pages: Pages, line_count: LineCount, at: Size, value: Plac
   }
 
   var page = copy pages.current[page_of(at)]
-  (bits, score_at) = encode_place(value)
+  (bits, position) = encode_place(value)
   page.store_le64(offset_of(at), bits)
-  page.store_le64(offset_of(at) + 8, score_at)
+  page.store_le64(offset_of(at) + 8, position)
   pages.write(page_of(at), page)
 }
 
