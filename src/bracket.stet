@@ -136,8 +136,8 @@ fn check_lines(pages: [Page], roster: Roster) {
     is_right = match place(pages, roster.line_count + line) {
       :open => false
       :bye => name.is_empty()
-      :playing(entry) | :withdrawn(entry) => not name.is_empty()
-        and entry == Entry { player: u32(line), arrival: :drawn }
+      :playing(entry) | :withdrawn(entry) =>
+        not name.is_empty() and entry.player == line and entry.arrival is :drawn
     }
 
     if not is_right {

@@ -73,3 +73,39 @@ test "any new draw loads, with the names that it was made from" (pairings: [Pair
   list = lines.join("\n")
   expect load(new_draw(list).current) == rosters.parse(list)
 }
+
+test "a line's latest name is loaded in place of the list's, and no score or withdrawal is lost" {
+  var pages = new_draw("Ann\nBo\nCy\nDi")
+  expect record_result(edit pages, 4, 0, 1, "6-4 Bo retired") and withdraw(edit pages, 4, 2)
+  before = pages.current
+
+  name = each("A", "Annabel", "é".repeat(5000))
+  player = each(0..4)
+  sheet.set_name(edit pages, 4, u32(player), "Somebody")
+  sheet.set_name(edit pages, 4, u32(player), name)
+
+  var names: List<Text> = ["Ann", "Bo", "Cy", "Di"]
+  names[player] = name
+  expect load(pages.current).names == names
+  for at in 1..4 { expect place(pages.current, at) == place(before, at) }
+  expect place(pages.current, 6) is :withdrawn(_)
+  expect place(pages.current, 2) is :playing(entry)
+    and sheet.text_at(pages.current, 4, entry.text_at) == "6-4 Bo retired"
+}
+
+test "a new name that no rename could have given is reported" {
+  var pages = new_draw("Ann\nBo")
+  (name, problem) = each(
+    ("ANN", "ANN is in the draw twice"),
+    ("", "line 2 doesn't match its name"),
+    ("B\to", "line 2 has a control character"),
+  )
+  sheet.set_name(edit pages, 2, 1, name)
+  expect load(pages.current) fails Damaged { problem }
+}
+
+test "a new name that isn't among the texts is reported" {
+  var pages = new_draw("Ann\nBo")
+  set_place(edit pages, 2, 3, :playing(Entry { player: 1, arrival: :drawn, text_at: 100 }))
+  expect load(pages.current) fails Damaged { problem: "line 2 has no name" }
+}

@@ -247,8 +247,7 @@ pub fn rescore(edit pages: Pages, line_count: LineCount, match_at: Size, score: 
   scored = Entry { ..entry, text_at: add_score(edit pages, line_count, score) }
 
   // The winner may have withdrawn from the next round.
-  value = if occupant is :withdrawn(_) { Place.withdrawn(scored) } else { Place.playing(scored) }
-  set_place(edit pages, line_count, match_at, value)
+  set_place(edit pages, line_count, match_at, occupant.with_entry(scored))
   true
 }
 

@@ -214,11 +214,16 @@ pub fn read(pages: [Page]) -> Roster {
   for line in 0..line_count {
     invariant line == 0 or sheet.has_any_text(pages, line_count)
 
-    name = sheet.text_at(pages, line_count, position)
-      else fail Damaged { problem: "line {line + 1} has no name" }
-    position += u64(name.size + 1)
-    names.push(name)
+    listed = read_name(pages, line_count, line, position)
+    position += u64(listed.size + 1)
+    new_at = sheet.new_name_at(pages, line_count, line)
+    names.push(if new_at == 0 { listed } else { read_name(pages, line_count, line, new_at) })
   }
 
   Roster.of(names) catch e { fail Damaged { problem: e.problem } }
+}
+
+fn read_name(pages: [Page], line_count: LineCount, line: Size, position: u64) -> Text {
+  sheet.text_at(pages, line_count, position)
+    else fail Damaged { problem: "line {line + 1} has no name" }
 }

@@ -1,7 +1,8 @@
 // How a draw sheet is laid out in pages.
 //
-// Page 0 is the header. After it come the places, and then the texts: the name on each line of the
-// draw, followed by the scores. A text ends with a line feed, and may run on into the next page.
+// Page 0 is the header. After it come the places, and then the texts: the list's name for each line
+// of the draw, followed by the scores and new names as they were entered. A text ends with a line
+// feed, and may run on into the next page.
 //
 // Places are numbered as in a binary heap. Match m is between places 2m and 2m + 1, and its winner
 // goes in place m. So place 1 is the champion's, and line i of the draw is place line_count + i.
@@ -21,7 +22,8 @@ pub type LineCount = Int where 2 <= it <= 1 << 32
 // How a player came to a place.
 pub type Arrival = drawn | win | walkover | bye
 
-// `text_at` is the position of the score's text. It's 0, where the first name is, for no score.
+// `text_at` is the position of a win's score, or on a line of the draw, of the name that replaces
+// the list's. It's 0, where the list's first name is, if there's none.
 pub data Entry { player: Player, arrival: Arrival, text_at: u64 = 0 }
 
 pub type Place = open | bye | playing(Entry) | withdrawn(Entry)
@@ -31,6 +33,11 @@ pub fn Place.entry(self) -> Entry? {
     :open | :bye => none
     :playing(entry) | :withdrawn(entry) => entry
   }
+}
+
+// Replaces the entry of a place that has one. A player who has withdrawn stays withdrawn.
+pub fn Place.with_entry(self, entry: Entry) -> Place {
+  if self is :withdrawn(_) { :withdrawn(entry) } else { :playing(entry) }
 }
 
 pub fn Place.has_playing(self, player: Player) -> Bool {
@@ -47,7 +54,7 @@ fn offset_of(at: Size) -> Size { at % places_per_page * place_size }
 pub fn first_text_page(line_count: LineCount) -> Size { page_of(2 * line_count - 1) + 1 }
 
 // A place is two 64-bit words. The first has its state in two bits, the arrival in the next two and
-// the player above them. The second is the score's position.
+// the player above them. The second is its text's position.
 fn encode_place(place: Place) -> (u64, u64) {
   claim decode_place(result.0, result.1) == place
 
@@ -77,6 +84,11 @@ pub fn place(pages: [Page], at: Size) -> Place {
 
   page = pages[page_of(at)]
   decode_place(page.load_le64(offset_of(at)), page.load_le64(offset_of(at) + 8))
+}
+
+// The position of the name that replaces the list's on this line, or 0.
+pub fn new_name_at(pages: [Page], line_count: LineCount, line: Size) -> u64 {
+  place(pages, line_count + line).entry()?.text_at else 0
 }
 
 // Whether the header and the pages of text are just as they were.
@@ -212,6 +224,16 @@ pub fn add_text(edit pages: Pages, line_count: LineCount, text: Str) -> Size {
   }
 
   start
+}
+
+// Gives the player on a line a new name. The old one stays among the texts, so no score moves.
+pub fn set_name(edit pages: Pages, line_count: LineCount, player: Player, name: Str) {
+  require player < line_count, first_text_page(line_count) < pages.current.size
+
+  occupant = place(pages.current, line_count + player)
+  entry = occupant.entry() else panic("a player's line has an entry")
+  named = Entry { ..entry, text_at: u64(add_text(edit pages, line_count, name)) }
+  set_place(edit pages, line_count, line_count + player, occupant.with_entry(named))
 }
 
 // Returns none if there's no whole text at that position.
