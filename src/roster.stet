@@ -1,4 +1,4 @@
-// Who is on each line of the draw. It's fixed when the draw is made.
+// Who is on each line of the draw. The lines are fixed when it's made, but a name can be replaced.
 import unicode
 import ./page_file { Damaged }
 import ./pages { Page, Pages, same_marks }
@@ -142,14 +142,20 @@ fn Roster.of(take names: List<Text>) -> Roster {
 
 // Reads a list that has a name, or the word bye, on each line. Blank lines don't count.
 pub fn parse(list: Str) -> Roster {
-  // A list that was joined from several files can have a byte-order mark from each.
-  unmarked = list.replace("\u{feff}", "")
-  lines = unmarked.lines().map(line => unicode.trim(line))
+  lines = list.lines().map(line => without_padding(line))
   Roster.of(lines.filter(line => not line.is_empty()).map(line => stored_name(line)))
 }
 
+pub fn without_padding(line: Str) -> Text {
+  // A list that was joined from several files can have a byte-order mark from each.
+  unmarked = line.replace("\u{feff}", "")
+  unicode.trim(unmarked)
+}
+
+pub fn is_bye(line: Str) -> Bool { line.equals_no_case_ascii("bye") }
+
 fn stored_name(line: Str) -> Text {
-  if line.equals_no_case_ascii("bye") { "" } else { line }
+  if is_bye(line) { "" } else { line }
 }
 
 // Whether this is the player's name, whatever its case, and however its accents were typed.
@@ -194,6 +200,30 @@ pub fn Roster.lookalikes(self, name: Str) -> List<Player> {
   }
 
   found
+}
+
+// Whether a player other than this one has the name. One who only has a name like it doesn't count.
+pub fn Roster.is_taken(self, name: Str, but: Player) -> Bool {
+  @players.get(unicode.name_key(name)) is some(holder) and holder != but
+}
+
+pub fn Roster.rename(edit self, player: Player, name: Str) {
+  require player < @line_count, not @names[player].is_empty()
+  require not name.is_empty(), not @is_taken(name, but: player)
+
+  (old_key, key) = (unicode.name_key(@names[player]), unicode.name_key(name))
+  @players.swap_remove(old_key)
+  if edit @typographic.get(plain_form(old_key)) is some(alike) {
+    alike.retain(other => other != player)
+  }
+
+  @names[player] = name
+  if not is_plain(key) {
+    edit alike = @typographic.get_or_insert(plain_form(key), [])
+    alike.insert(alike.partition_point(other => other < player), player)
+  }
+
+  @players[key] = player
 }
 
 // Starts a sheet that has these names, on pages that have nothing yet.
