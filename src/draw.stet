@@ -248,6 +248,26 @@ pub fn Draw.reinstate(edit self, name: Str) -> Text {
   wording.describe_changes(@store.pages.current, @roster, earlier)
 }
 
+// Gives a player the name that's typed, which is read as a line of the list is.
+pub fn Draw.rename(edit self, player_name: Str, typed: Str) -> Text {
+  player = @player(player_name)
+  (former, name) = (@roster.names[player], rosters.without_padding(typed))
+  if name == former { return "nothing to rename" }
+  if name.is_empty() { fail Refused { reason: "the new name is empty" } }
+  if not rosters.is_printable(name) {
+    fail Refused { reason: "the new name has a control character" }
+  }
+
+  if rosters.is_bye(name) { fail Refused { reason: "nobody can be named bye" } }
+  if @roster.is_taken(name, but: player) {
+    fail Refused { reason: "{name} is in the draw already" }
+  }
+
+  sheet.set_name(edit @store.pages, @roster.line_count, player, name)
+  @roster.rename(player, name)
+  "{former} is now {name}"
+}
+
 pub fn Draw.set_savepoint(edit self, name: Str) { @store.pages.set_savepoint(name) }
 
 pub fn Draw.release_after(edit self, depth: Size) {

@@ -35,6 +35,7 @@ type Command =
   | correct(winner: Text, loser: Text, score: List<Text>)  // replace a result, and commit it
   | erase(player: Text, opponent: Text)  // take back the result between them, and commit that
   | reinstate(player: Text)  // take back a withdrawal, and commit that
+  | rename(player: Text, name: Text)  // give a player a new name, and commit that
   | session  // read edits, savepoints and commits from standard input (try help there)
 
 fn print(text: Str) { io.write_stdout("{text}\n") }
@@ -101,6 +102,7 @@ fn run(folder: Path, command: Command) {
       edit_once(folder, (edit opened) => opened.correct(winner, loser, score.join(" ")))
     :erase(first, second) => edit_once(folder, (edit opened) => opened.erase(first, second))
     :reinstate(player) => edit_once(folder, (edit opened) => opened.reinstate(player))
+    :rename(player, name) => edit_once(folder, (edit opened) => opened.rename(player, name))
     :session => run_session(folder)
   }
 }

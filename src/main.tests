@@ -71,6 +71,7 @@ test "a damaged draw isn't shown, edited or replaced" with scenarios {
       "correct Bo Cy",
       "erase Bo Cy",
       "reinstate Bo",
+      "rename Bo Bob",
       "session",
       "new",
     )
@@ -773,5 +774,50 @@ test "a correction and another command at once act as if one ran after the other
   with_draw(() => {
     enter_all(["result Bo Cy 6-4", "withdraw Ed"])
     check_concurrent(first.arguments, second.arguments, reads: ["cup show"], busy: ["is busy"])
+  })
+}
+
+test "anyone can be renamed, and only that name changes in any round" with scenarios {
+  with_draw(() => {
+    enter_title_by_walkovers()
+    before = run_command("cup show").stdout
+
+    // They're a player who had a bye, one who lost, one who withdrew and the champion.
+    former = each("Ann", "Flo Ray", "Di", "Gus")
+    name = each("X", "Xavière de la Tour", former.upper_ascii())
+    expect run_command("cup rename '{former.lower_ascii()}' '\u{feff} {name}\u{a0}\t\r\n'")
+      == printed("{former} is now {name}")
+    expect run_command("cup show").stdout == before.replace(former, name)
+    expect run_command("cup rename '{name}' '{former}'") == printed("{name} is now {former}")
+    expect run_command("cup show").stdout == before
+  })
+}
+
+test "a rename that's refused, or has nothing to rename, stores nothing" with scenarios {
+  with_draw(() => {
+    before = stored_pages()
+    (words, outcome) = each(
+      ("bo ' Bo '", printed("nothing to rename")),
+      ("Hal {each("''", "'H\tal'")}", failed(1, "nobody in the draw is named Hal")),
+      ("bye Hal", failed(1, "nobody in the draw is named bye")),
+      ("Bo {each("''", "' \t\u{feff} '")}", failed(1, "the new name is empty")),
+      ("Bo 'B{each("\t", "\n", "\u{1b}")}o'", failed(1, "the new name has a control character")),
+      ("Bo ' BYE'", failed(1, "nobody can be named bye")),
+      ("Bo 'flo ray '", failed(1, "flo ray is in the draw already")),
+    )
+    expect run_command("cup rename {words}") == outcome
+    expect stored_pages() == before
+  })
+}
+
+test "a new name may look like another player's, and each still reaches its own" with scenarios {
+  with_machine(() => {
+    expect run_command("cup new", input: "D’Arcy\nBo\n").exit_code == 0
+    expect run_command("cup rename Bo D‘Arcy") == printed("Bo is now D‘Arcy")
+    expect run_command(`cup rename "D'Arcy" Bo`)
+      == failed(1, "that could be several players: D’Arcy, D‘Arcy")
+    expect run_command("cup rename d’arcy Bo") == printed("D’Arcy is now Bo")
+    expect run_command(`cup result "D'Arcy" Bo`)
+      == printed("D‘Arcy beat Bo\nD‘Arcy is the champion")
   })
 }
