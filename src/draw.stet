@@ -5,6 +5,7 @@ import ./bracket {
   is_result, is_sound, is_waiting, is_withdrawal, player_at, withdrawn_at,
 }
 import ./pages { same_marks }
+import ./renames { Renames }
 import ./roster as rosters { Roster }
 import ./sheet { Player }
 import ./store { Store, starts_from_file }
@@ -16,7 +17,7 @@ pub data Refused { reason: Text }
 pub data NoDraw {}
 
 // A draw that's open for editing, in a transaction.
-pub type Draw { pub readonly roster: Roster, pub readonly store: Store }
+pub type Draw { pub readonly roster: Roster, pub readonly store: Store, renames: Renames }
   claim starts_from_file(@store)
   // No edit or rollback can leave a draw that isn't sound, so none is committed.
   claim is_sound(@store.pages.current, @roster.line_count)
@@ -52,7 +53,7 @@ pub fn describe_committed(folder: Path) -> Text {
 pub fn Draw.open(folder: Path) -> Draw {
   opened = Store.open(folder) catch io.Error { reason: :missing, .. } { fail NoDraw {} }
   if opened.pages.current.is_empty() { fail NoDraw {} }
-  Draw { roster: bracket.load(opened.pages.current), store: opened }
+  Draw { roster: bracket.load(opened.pages.current), store: opened, renames: Renames() }
 }
 
 fn Draw.player(self, name: Str) -> Player {
@@ -264,21 +265,26 @@ pub fn Draw.rename(edit self, player_name: Str, typed: Str) -> Text {
   }
 
   sheet.set_name(edit @store.pages, @roster.line_count, player, name)
-  @roster.rename(player, name)
+  @renames.make(edit @roster, player, name)
   "{former} is now {name}"
 }
 
-pub fn Draw.set_savepoint(edit self, name: Str) { @store.pages.set_savepoint(name) }
+pub fn Draw.set_savepoint(edit self, name: Str) {
+  @store.pages.set_savepoint(name)
+  @renames.set_savepoint()
+}
 
 pub fn Draw.release_after(edit self, depth: Size) {
   require depth < @store.pages.marks.size
 
   @store.pages.release_after(depth)
+  @renames.release_after(depth)
 }
 
 pub fn Draw.roll_back_to(edit self, depth: Size) -> List<Size> {
   require depth < @store.pages.marks.size
 
+  @renames.roll_back_to(edit @roster, depth)
   @store.pages.roll_back_to(depth)
 }
 
@@ -287,5 +293,8 @@ pub fn Draw.commit(edit self) {
     Store.commit returned _ and @store.stored == old @store.pages.current
   }
 
+  // Even a commit that fails forgets the savepoints.
+  @release_after(0)
   @store.commit()
+  @renames = Renames()
 }

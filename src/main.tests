@@ -625,10 +625,15 @@ test "a correct that's refused, or has nothing to correct, stores nothing" with 
   })
 }
 
-test "both helps list the corrections" with scenarios {
+test "both helps list the corrections and rename" with scenarios {
   with_draw(() => {
     help = run_command(each("--help", "cup session"), input: "help\n").stdout
-    for usage in ["correct WINNER LOSER [SCORE", "erase PLAYER ", "reinstate PLAYER"] {
+    for usage in [
+      "correct WINNER LOSER [SCORE",
+      "erase PLAYER ",
+      "reinstate PLAYER",
+      "rename PLAYER NAME",
+    ] {
       expect help.contains(usage)
     }
   })
@@ -819,5 +824,114 @@ test "a new name may look like another player's, and each still reaches its own"
     expect run_command("cup rename d’arcy Bo") == printed("D’Arcy is now Bo")
     expect run_command(`cup result "D'Arcy" Bo`)
       == printed("D‘Arcy beat Bo\nD‘Arcy is the champion")
+  })
+}
+
+test "a referee mends misspelt names, in a draw that's under way" with scenarios {
+  with_machine(() => {
+    list = "Jon Smyth\nMcenroe\nCy\nbye\nDi\nEdward Longname\nFlo\nGus\n"
+    expect run_command("cup new", input: list).exit_code == 0
+    enter_all([
+      `result "Jon Smyth" Mcenroe 6-4 2-0 Mcenroe retired`,
+      `withdraw "Edward Longname"`,
+      "result Flo Gus 7-5 7-5",
+    ])
+
+    expect run_command("cup rename 'jon smyth' '  John Smith '")
+      == printed("Jon Smyth is now John Smith")
+
+    expect run_session_of("""
+      rename mcenroe McEnroe
+      rename "Edward Longname" Ed
+      rename Cy "Cy O'Neil"
+      result "john smith" "Cy O'Neil" 6-1 6-1
+      commit
+      rename ED Ed
+      status
+      """)
+      == printed("""
+        Mcenroe is now McEnroe
+        Edward Longname is now Ed
+        Cy is now Cy O'Neil
+        John Smith beat Cy O'Neil 6-1 6-1
+        John Smith is in the final
+        committed
+        nothing to rename
+        no savepoints
+        nothing to commit
+        """)
+
+    expect run_command("cup show") == printed("""
+      quarterfinals:
+        John Smith beat McEnroe 6-4 2-0 Mcenroe retired
+        Cy O'Neil has a bye
+        Di has a walkover against Ed (withdrawn)
+        Flo beat Gus 7-5 7-5
+      semifinals:
+        John Smith beat Cy O'Neil 6-1 6-1
+        Di v Flo
+      final:
+        John Smith v ?
+      champion: ?
+      """)
+
+    expect run_command("cup rename 'Jon Smyth' ''")
+      == failed(1, "nobody in the draw is named Jon Smyth")
+    expect run_command("cup rename Di '  '") == failed(1, "the new name is empty")
+
+    expect run_session_of("rename Ed Eddie\nreinstate Eddie\ncommit\nrename Di \"D\ti\"\n")
+      == stopped(
+        """
+          Ed is now Eddie
+          quarterfinals: Di has a walkover against Eddie (withdrawn) -> Di v Eddie
+          semifinals: Di v Flo -> ? v Flo
+          committed
+          """,
+        "line 4: the new name has a control character",
+      )
+  })
+}
+
+test "a rollback gives back the names that it undoes, even two that were swapped" with scenarios {
+  with_draw(() => {
+    expect run_session_of("""
+      rename Bo Bob
+      savepoint swap
+      rename Bob spare
+      rename Cy Bob
+      savepoint halfway
+      rename spare Cy
+      release halfway
+      rollback to swap
+      result Bob Cy
+      commit
+      rename Ann Anne
+      rollback
+      withdraw Anne
+      """)
+      == stopped(
+        """
+          Bo is now Bob
+          set savepoint swap
+          Bob is now spare
+          Cy is now Bob
+          set savepoint halfway
+          spare is now Cy
+          released savepoint halfway
+          back at savepoint swap: restored pages 1, 2
+          Bob beat Cy
+          Bob is in the semifinals
+          committed
+          Ann is now Anne
+          back at the last commit: restored pages 1, 2
+          """,
+        "line 13: nobody in the draw is named Anne",
+      )
+
+    // The file is, byte for byte, that of a draw in which the others were never renamed.
+    expect run_command("plate new", input: entrants).exit_code == 0
+    expect run_command("plate rename Bo Bob").exit_code == 0
+    expect run_command("plate result Bob Cy").exit_code == 0
+    expect read_file_bytes("plate/pages") == stored_pages()
   })
 }

@@ -12,6 +12,7 @@ const help = """
   correct WINNER LOSER [SCORE]  replace the result between two players
   erase PLAYER PLAYER           take back the result between two players
   reinstate PLAYER              take back a withdrawal
+  rename PLAYER NAME            give a player a new name
   savepoint NAME                set a mark
   rollback to NAME              undo all that came after the mark, which stays set
   release NAME                  forget the mark and later ones, but keep the edits
@@ -53,6 +54,7 @@ pub fn run_line(edit draw: Draw, line: [u8]) -> Reply {
     ["correct", winner, loser, score] => draw.correct(winner, loser, score)
     ["erase", first, second] => draw.erase(first, second)
     ["reinstate", player] => draw.reinstate(player)
+    ["rename", player, name] => draw.rename(player, name)
     ["savepoint", name] => set_savepoint(edit draw, name)
     ["rollback", "to", name] => roll_back_to(edit draw, name)
     ["release", name] => release(edit draw, name)
