@@ -9,7 +9,16 @@ import ./roster
 with Fs, Disk, FileInfo, FileControl = FakeDisk.new()
 
 // `scores` is by winner and loser, and `withdrawals` has the round in which each player withdrew.
-data Facts { scores: Map<(Text, Text), Text> = Map(), withdrawals: Map<Text, Int> = Map() }
+// Both go by the names that players have now, which `new_names` has by those in the list.
+data Facts {
+  scores: Map<(Text, Text), Text> = Map(),
+  withdrawals: Map<Text, Int> = Map(),
+  new_names: Map<Text, Text> = Map(),
+}
+
+fn Facts.names(self, lines: [Text]) -> List<Text> {
+  lines.map(listed => @new_names.get(listed) else listed)
+}
 
 // A player who isn't known yet is "?".
 data Fixture { round: Int, top: Text, bottom: Text, winner: Text, shown: Text }
@@ -28,7 +37,7 @@ fn Facts.victory(self, one: Text, other: Text, round: Int) -> Text? {
 }
 
 fn Facts.fixtures(self, lines: [Text]) -> List<Fixture> {
-  var fixtures = List<Fixture>(), players = copy lines, round = 0
+  var fixtures = List<Fixture>(), players = @names(lines), round = 0
   while players.size > 1 {
     var winners = List<Text>()
     for pair in players.chunks(2) {
@@ -192,6 +201,30 @@ fn Model.put_right(edit self, words: [Text]) -> Text {
   changes.join("\n")
 }
 
+// Returns what it should print. No two names in these tests differ just in their case.
+fn Model.rename(edit self, former: Text, name: Text) -> Text {
+  names = @now.names(@lines)
+  line = names.find_where(each => each == former and each != "bye")
+    else fail Refused { reason: "nobody in the draw is named {former}" }
+  if name == former { return "nothing to rename" }
+  if name == "bye" { fail Refused { reason: "nobody can be named bye" } }
+  if names.has(name) { fail Refused { reason: "{name} is in the draw already" } }
+
+  var renamed = Facts { new_names: @now.new_names }
+  renamed.new_names[@lines[line]] = name
+  for (winner, loser), score in @now.scores {
+    pair = [winner, loser].map(each => if each == former { name } else { each })
+    renamed.scores[(pair[0], pair[1])] = score
+  }
+
+  for player, round in @now.withdrawals {
+    renamed.withdrawals[if player == former { name } else { player }] = round
+  }
+
+  @now = renamed
+  "{former} is now {name}"
+}
+
 fn expect_shows(shown: Str, facts: Facts, lines: [Text]) {
   fixtures = facts.fixtures(lines)
   rows = shown.lines().filter(row => not row.ends_with(":"))
@@ -209,7 +242,7 @@ fn pick(edit rng: random.Rng, choices: [Text]) -> Text { choices[rng.below(choic
 
 // Most edits name the players of an undecided match, so that draws get played to the end.
 fn next_command(edit rng: random.Rng, model: Model) -> List<Text> {
-  var names = copy model.lines
+  var names = model.now.names(model.lines)
   if rng.below(4) > 0 and rng.choice(model.undecided()) is some(fixture) {
     names = [fixture.top, fixture.bottom]
   }
@@ -238,7 +271,7 @@ fn taking_back(record: Record) -> List<Text> {
 
 // Most corrections name the players of an entry.
 fn next_correction(edit rng: random.Rng, model: Model) -> List<Text> {
-  players = model.lines.filter(name => name != "bye")
+  players = model.now.names(model.lines).filter(name => name != "bye")
   var record = Record { round: 0, player: pick(edit rng, players), loser: none }
   if rng.below(3) > 0 { record.loser = pick(edit rng, players) }
   if rng.below(4) > 0 and rng.choice(model.now.records(model.lines)) is some(entered) {
@@ -265,6 +298,19 @@ fn check_correction(edit draw: Draw, edit model: Model, words: [Text]) -> Bool {
   true
 }
 
+// There are few names to choose from, so many are taken, or were until lately.
+fn check_rename(edit draw: Draw, edit model: Model, edit rng: random.Rng) {
+  choices = model.lines + ["Ann", "Bo", "bye", "L".repeat(3000)]
+  former = pick(edit rng, if rng.below(4) > 0 { model.now.names(model.lines) } else { choices })
+  name = if rng.below(3) > 0 { pick(edit rng, choices) } else { "N{rng.below(1000)}" }
+  expected = model.rename(former, name) catch Refused(refused) {
+    expect run_line(edit draw, "rename {former} {name}") fails Refused { reason: refused.reason }
+    return
+  }
+
+  expect run_line(edit draw, "rename {former} {name}") == :say(expected)
+}
+
 // Makes a draw in the folder "cup", with some byes, and returns its lines.
 fn create_draw(edit rng: random.Rng, line_count: Int) -> List<Text> {
   var lines = List.filled_by(line_count, line => "P{line}")
@@ -276,13 +322,24 @@ fn create_draw(edit rng: random.Rng, line_count: Int) -> List<Text> {
   lines
 }
 
-fn play(seed: u64, line_count: Int, command_count: Int, has_corrections: Bool) {
+fn play(
+  seed: u64,
+  line_count: Int,
+  command_count: Int,
+  has_corrections: Bool,
+  has_renames: Bool = false,
+) {
   var rng = random.new(seed)
   lines = create_draw(edit rng, line_count)
   var draw = Draw.open("cup"), model = Model { lines }
   for _ in 0..command_count {
     if has_corrections and rng.below(3) == 0 {
       _ = check_correction(edit draw, edit model, next_correction(edit rng, model))
+      expect_session_shows(edit draw, model)
+    }
+
+    if has_renames and rng.below(2) == 0 {
+      check_rename(edit draw, edit model, edit rng)
       expect_session_shows(edit draw, model)
     }
 
@@ -312,6 +369,14 @@ test "sessions on small draws agree with the model" (seed: u64, rounds: Rounds) 
 
 test "a long session on a draw whose places fill several pages agrees with the model" {
   play(each(1, 2), 256, 1000, has_corrections: each(false, true))
+}
+
+test "sessions that rename players agree with the model" (seed: u64, rounds: Rounds) {
+  play(seed, 1 << rounds, 60, has_corrections: true, has_renames: true)
+}
+
+test "a long session that renames players on several pages agrees with the model" {
+  play(3, 256, 500, has_corrections: true, has_renames: true)
 }
 
 test "taking back what a refusal lists, in that order, clears the way" (seed: u64, rounds: Rounds) {
