@@ -108,6 +108,10 @@ test "the layout of the page file stays the same" with scenarios {
     expect run_session_of("result Bo Cy 6-4 6-3\nwithdraw Ed\ncommit\n").exit_code == 0
     expect codec.hex(sha256.sha256(stored_pages()))
       == "f8b6f492ec2ec097dc68ab1c947306ad827749345f3b2e91b9f18353ede11038"
+
+    expect run_session_of("rename Ed Eddie\nrename Ann Anne\ncommit\n").exit_code == 0
+    expect codec.hex(sha256.sha256(stored_pages()))
+      == "3323a6a33f98f0c63e509bad11144b56617c210aeead9ba0cea3e28618ee935f"
   })
 }
 
@@ -934,4 +938,31 @@ test "a rollback gives back the names that it undoes, even two that were swapped
     expect run_command("plate result Bob Cy").exit_code == 0
     expect read_file_bytes("plate/pages") == stored_pages()
   })
+}
+
+test "whatever fails, a rename is stored whole or not at all" with scenarios {
+  with_draw(() => {
+    enter_all(["result Bo Cy 6-4"])
+
+    // The second name adds a page.
+    check_all_or_nothing("cup rename Bo {each("Bob", "B".repeat(5000))}", reads: ["cup show"])
+  })
+}
+
+table Renaming | arguments: Str {
+  show         | "cup show"
+  rename       | "cup rename Bo Bob"
+  same_name    | "cup rename Cy bob"
+  freed_name   | "cup rename Di Bo"
+  by_old_name  | "cup result Bo Cy 6-4"
+  by_new_name  | "cup withdraw Bob"
+}
+
+test "a rename and another command at once act as if one ran after the other" (other: Renaming)
+    with scenarios {
+  with_draw(
+    () => check_concurrent("cup rename Bo Bob", other.arguments, reads: ["cup show"], busy: [
+      "is busy",
+    ])
+  )
 }
