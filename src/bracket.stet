@@ -115,6 +115,9 @@ pub fn create(edit pages: Pages, roster: Roster) {
 pub fn load(pages: [Page]) -> Roster {
   require not pages.is_empty()
   claim if succeeds { is_sound(pages, result.line_count) }
+  claim if succeeds {
+    sheet.has_names(pages, result.line_count, result.names, result.names)
+  }
 
   roster = rosters.read(pages)
   check_lines(pages, roster)

@@ -192,6 +192,7 @@ pub fn erase(edit pages: Pages, line_count: LineCount, match_at: Size) {
   spec before = old pages.current
   claim is_erasure(before, pages.current, line_count, match_at)
   claim is_sound(pages.current, line_count) and same_marks(pages, old pages)
+  claim sheet.keeps_names(before, pages.current, line_count)
   claim is_retreat(before, pages.current, line_count, match_at)
 
   retreat(edit pages, line_count, match_at)
@@ -215,6 +216,7 @@ pub fn overturn(
   spec meeting = meeting_match(line_count, winner, loser)
   claim is_correction(before, pages.current, line_count, meeting, winner, score)
   claim is_sound(pages.current, line_count) and same_marks(pages, old pages)
+  claim sheet.keeps_names(before, pages.current, line_count)
 
   erase(edit pages, line_count, meeting_match(line_count, winner, loser))
   spec erased = pages.current
@@ -234,6 +236,7 @@ pub fn rescore(edit pages: Pages, line_count: LineCount, match_at: Size, score: 
     and result == not has_result(before, line_count, match_at, winner, score)
   claim result or identical(pages, old pages)
   claim is_sound(pages.current, line_count) and same_marks(pages, old pages)
+  claim sheet.keeps_names(before, pages.current, line_count)
 
   occupant = place(pages.current, match_at)
   entry = occupant.entry() else panic("the match has a result")
@@ -278,6 +281,7 @@ pub fn reinstate(edit pages: Pages, line_count: LineCount, own: Size) {
   spec before = old pages.current
   claim is_reinstatement(before, pages.current, line_count, own)
   claim is_sound(pages.current, line_count) and same_marks(pages, old pages)
+  claim sheet.keeps_names(before, pages.current, line_count)
 
   :withdrawn(entry) = place(pages.current, own) else panic("the player has withdrawn")
   retreat(edit pages, line_count, own / 2)

@@ -6,8 +6,8 @@ import ./bracket {
 }
 import ./pages { same_marks }
 import ./renames { Renames }
-import ./roster as rosters { Roster }
-import ./sheet { Player }
+import ./roster as rosters { Roster, is_free, is_replacement }
+import ./sheet { Player, has_names, is_renaming, keeps_names }
 import ./store { Store, starts_from_file }
 import ./wording
 
@@ -16,12 +16,23 @@ pub data Refused { reason: Text }
 
 pub data NoDraw {}
 
-// A draw that's open for editing, in a transaction.
-pub type Draw { pub readonly roster: Roster, pub readonly store: Store, renames: Renames }
+// A draw that's open for editing, in a transaction. `loaded` is the names that it was opened with.
+pub type Draw {
+  pub readonly roster: Roster,
+  pub readonly store: Store,
+  renames: Renames,
+  loaded: ProofOnly<List<Text>>,
+}
   claim starts_from_file(@store)
   // No edit or rollback can leave a draw that isn't sound, so none is committed.
   claim is_sound(@store.pages.current, @roster.line_count)
   claim every mark in @store.pages.marks { is_sound(mark.snapshot, @roster.line_count) }
+  // The names that are printed and matched are those in the pages, after any rollback too.
+  claim has_names(@store.pages.current, @roster.line_count, @roster.names, @loaded)
+  claim @renames.names_now() == @roster.names and @renames.counts.size == @store.pages.marks.size
+  claim every depth, mark in @store.pages.marks {
+    has_names(mark.snapshot, @roster.line_count, @renames.names_at(depth), @loaded)
+  }
 
 pub fn create(folder: Path, roster: Roster) {
   // It never replaces a draw.
@@ -53,7 +64,9 @@ pub fn describe_committed(folder: Path) -> Text {
 pub fn Draw.open(folder: Path) -> Draw {
   opened = Store.open(folder) catch io.Error { reason: :missing, .. } { fail NoDraw {} }
   if opened.pages.current.is_empty() { fail NoDraw {} }
-  Draw { roster: bracket.load(opened.pages.current), store: opened, renames: Renames() }
+  roster = bracket.load(opened.pages.current)
+  spec names = roster.names
+  Draw { roster, store: opened, renames: Renames(proof_only(names)), loaded: proof_only(names) }
 }
 
 fn Draw.player(self, name: Str) -> Player {
@@ -80,6 +93,7 @@ fn check_printable(score: Str) {
 pub fn Draw.enter_result(edit self, winner_name: Str, loser_name: Str, score: Str) -> Text {
   spec before = old @store.pages.current
   claim identical(@roster, old @roster) and same_marks(@store.pages, old @store.pages)
+  claim keeps_names(before, @store.pages.current, @roster.line_count)
   claim if fails { @store.pages.current == before }
   claim if succeeds {
     @roster.find(winner_name) is some(winner)
@@ -114,6 +128,7 @@ pub fn Draw.enter_result(edit self, winner_name: Str, loser_name: Str, score: St
 pub fn Draw.withdraw(edit self, name: Str) -> Text {
   spec before = old @store.pages.current
   claim identical(@roster, old @roster) and same_marks(@store.pages, old @store.pages)
+  claim keeps_names(before, @store.pages.current, @roster.line_count)
   claim if fails { @store.pages.current == before }
   claim if succeeds {
     @roster.find(name) is some(player)
@@ -156,6 +171,7 @@ fn Draw.check_nothing_rests_on(self, match_at: Size) {
 pub fn Draw.correct(edit self, winner_name: Str, loser_name: Str, score: Str) -> Text {
   spec before = old @store.pages.current
   claim identical(@roster, old @roster) and same_marks(@store.pages, old @store.pages)
+  claim keeps_names(before, @store.pages.current, @roster.line_count)
   claim if fails { @store.pages.current == before }
   claim if succeeds { result != "committed" }
   claim if succeeds {
@@ -196,6 +212,7 @@ pub fn Draw.correct(edit self, winner_name: Str, loser_name: Str, score: Str) ->
 pub fn Draw.erase(edit self, first_name: Str, second_name: Str) -> Text {
   spec before = old @store.pages.current
   claim identical(@roster, old @roster) and same_marks(@store.pages, old @store.pages)
+  claim keeps_names(before, @store.pages.current, @roster.line_count)
   claim if fails { @store.pages.current == before }
   claim if succeeds { result != "committed" }
   claim if succeeds {
@@ -224,6 +241,7 @@ pub fn Draw.erase(edit self, first_name: Str, second_name: Str) -> Text {
 pub fn Draw.reinstate(edit self, name: Str) -> Text {
   spec before = old @store.pages.current
   claim identical(@roster, old @roster) and same_marks(@store.pages, old @store.pages)
+  claim keeps_names(before, @store.pages.current, @roster.line_count)
   claim if fails { @store.pages.current == before }
   claim if succeeds { result != "committed" }
   claim if succeeds {
@@ -251,6 +269,40 @@ pub fn Draw.reinstate(edit self, name: Str) -> Text {
 
 // Gives a player the name that's typed, which is read as a line of the list is.
 pub fn Draw.rename(edit self, player_name: Str, typed: Str) -> Text {
+  spec before = old @store.pages.current
+  spec names = old @roster.names
+  spec wanted = rosters.without_padding(typed)
+  claim same_marks(@store.pages, old @store.pages)
+  claim if fails {
+    @store.pages.current == before and identical(@roster, old @roster)
+  }
+
+  claim if succeeds {
+    result != "committed" and (old @roster).find(player_name) is not none
+  }
+
+  claim if (old @roster).find(player_name) is some(player) {
+    if wanted == names[player] {
+      succeeds and identical(self, old self)
+    } else {
+      succeeds
+          == (not wanted.is_empty()
+            and rosters.is_printable(wanted)
+            and not rosters.is_bye(wanted)
+            and is_free(names, wanted, but: player))
+        and (fails
+          or (is_replacement(names, @roster.names, player, wanted)
+            and is_renaming(before, @store.pages.current, @roster.line_count, player, wanted)))
+    }
+  }
+
+  // Nobody is left without a name that reaches them, and no bye comes or goes.
+  claim every line, name in @roster.names {
+    if @roster.find(name) returns found { name.is_empty() or found == u32(line) }
+  }
+
+  claim every line, name in @roster.names { name.is_empty() == names[line].is_empty() }
+
   player = @player(player_name)
   (former, name) = (@roster.names[player], rosters.without_padding(typed))
   if name == former { return "nothing to rename" }
@@ -296,5 +348,5 @@ pub fn Draw.commit(edit self) {
   // Even a commit that fails forgets the savepoints.
   @release_after(0)
   @store.commit()
-  @renames = Renames()
+  @renames = Renames(proof_only(@roster.names))
 }

@@ -93,7 +93,9 @@ spec fn is_typographic_index(index: Map<Text, List<Player>>, names: [Text], coun
 }
 
 fn Roster.of(take names: List<Text>) -> Roster {
-  claim if succeeds { result.line_count == old names.size }
+  claim if succeeds {
+    result.line_count == old names.size and result.names == old names
+  }
 
   if names.size < 2 {
     fail InvalidRoster { problem: "a draw needs at least two players" }
@@ -202,28 +204,97 @@ pub fn Roster.lookalikes(self, name: Str) -> List<Player> {
   found
 }
 
+// Whether no line but this player's has the name, whatever its case and its accents.
+pub spec fn is_free(names: [Text], name: Str, but: Player) -> Bool {
+  every line, own in names {
+    line == but
+      or own.is_empty()
+      // Only a proof's texts can be longer than this.
+      or (own.size <= Size.max_items() and unicode.name_key(own) != unicode.name_key(name))
+  }
+}
+
+// Whether `after` is `before` with this name for this player.
+pub spec fn is_replacement(before: [Text], after: [Text], player: Player, name: Str) -> Bool {
+  player < before.size
+    and after.size == before.size
+    and after[player] == name
+    and every line in 0..before.size { line == player or after[line] == before[line] }
+}
+
 // Whether a player other than this one has the name. One who only has a name like it doesn't count.
 pub fn Roster.is_taken(self, name: Str, but: Player) -> Bool {
+  claim result == not is_free(@names, name, but)
+
   @players.get(unicode.name_key(name)) is some(holder) and holder != but
 }
 
 pub fn Roster.rename(edit self, player: Player, name: Str) {
-  require player < @line_count, not @names[player].is_empty()
-  require not name.is_empty(), not @is_taken(name, but: player)
+  require player < @line_count, not @names[player].is_empty(), not name.is_empty()
+  proved require is_free(@names, name, but: player)
+  claim is_replacement(old @names, @names, player, name)
 
-  (old_key, key) = (unicode.name_key(@names[player]), unicode.name_key(name))
-  @players.swap_remove(old_key)
-  if edit @typographic.get(plain_form(old_key)) is some(alike) {
-    alike.retain(other => other != player)
+  @players.swap_remove(unicode.name_key(@names[player]))
+  clear_name(edit @typographic, edit @names, player)
+  fill_name(edit @typographic, edit @names, player, name)
+  @players[unicode.name_key(name)] = player
+}
+
+// Takes a player's name off its line, and out of the typographic index.
+fn clear_name(edit index: Map<Text, List<Player>>, edit names: List<Text>, player: Player) {
+  require player < names.size
+  proved require is_typographic_index(index, names, names.size)
+  claim is_replacement(old names, names, player, "")
+  claim is_typographic_index(index, names, names.size)
+
+  if edit index.get(plain_form(unicode.name_key(names[player]))) is some(alike) {
+    remove_player(edit alike, player)
   }
 
-  @names[player] = name
+  names[player] = ""
+}
+
+fn fill_name(
+  edit index: Map<Text, List<Player>>,
+  edit names: List<Text>,
+  player: Player,
+  name: Str,
+) {
+  require player < names.size, names[player].is_empty(), not name.is_empty()
+  proved require is_typographic_index(index, names, names.size)
+  claim is_replacement(old names, names, player, name)
+  claim is_typographic_index(index, names, names.size)
+
+  key = unicode.name_key(name)
   if not is_plain(key) {
-    edit alike = @typographic.get_or_insert(plain_form(key), [])
-    alike.insert(alike.partition_point(other => other < player), player)
+    insert_player(edit index.get_or_insert(plain_form(key), []), player)
   }
 
-  @players[key] = player
+  names[player] = name
+}
+
+spec fn is_in_order(players: [Player]) -> Bool {
+  every at in 1..players.size { players[at - 1] < players[at] }
+}
+
+fn remove_player(edit players: List<Player>, player: Player) {
+  proved require is_in_order(players)
+  claim is_in_order(players)
+  claim every other: Player {
+    players.has(other) == (other != player and (old players).has(other))
+  }
+
+  players.retain(other => other != player)
+}
+
+fn insert_player(edit players: List<Player>, player: Player) {
+  proved require is_in_order(players) and not players.has(player)
+  claim is_in_order(players)
+  claim every other: Player {
+    players.has(other) == (other == player or (old players).has(other))
+  }
+
+  players.insert(players.partition_point(other => other < player), player)
 }
 
 // Starts a sheet that has these names, on pages that have nothing yet.
@@ -238,11 +309,16 @@ pub fn Roster.write(self, edit pages: Pages) {
 pub fn read(pages: [Page]) -> Roster {
   require not pages.is_empty()
   claim if succeeds { sheet.has_any_text(pages, result.line_count) }
+  claim if succeeds {
+    sheet.has_names(pages, result.line_count, result.names, result.names)
+  }
 
   line_count = sheet.read_line_count(pages)
   var names = List<Text>(), position = u64(0)
   for line in 0..line_count {
     invariant line == 0 or sheet.has_any_text(pages, line_count)
+    invariant names.size == line
+    invariant every done, name in names { sheet.has_name(pages, line_count, done, name, name) }
 
     listed = read_name(pages, line_count, line, position)
     position += u64(listed.size + 1)

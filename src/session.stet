@@ -30,6 +30,7 @@ pub fn run_line(edit draw: Draw, line: [u8]) -> Reply {
   claim if fails Refused(_) {
     draw.store.pages.current == old draw.store.pages.current
       and same_marks(draw.store.pages, old draw.store.pages)
+      and draw.roster.names == old draw.roster.names
   }
 
   // It says "committed" when it has stored every edit, and at no other time.

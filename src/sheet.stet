@@ -188,6 +188,55 @@ pub proof fn texts_read_the_same(
   }
 }
 
+// Whether a line has this name. `listed` stands for the list's, which counts until it's replaced.
+pub spec fn has_name(
+  pages: [Page],
+  line_count: LineCount,
+  line: Size,
+  name: Str,
+  listed: Str,
+) -> Bool {
+  position = new_name_at(pages, line_count, line)
+  if position == 0 { name == listed } else { has_text(pages, line_count, position, name) }
+}
+
+pub spec fn has_names(pages: [Page], line_count: LineCount, names: [Text], listed: [Text]) -> Bool {
+  opaque
+
+  first_text_page(line_count) < pages.size
+    and names.size == line_count
+    and listed.size == line_count
+    and every line, name in names { has_name(pages, line_count, line, name, listed[line]) }
+}
+
+// Whether every line's name is where it was, and no text has changed.
+pub spec fn keeps_names(before: [Page], after: [Page], line_count: LineCount) -> Bool {
+  keeps_texts(before, after, line_count) and every line in 0..line_count {
+    new_name_at(after, line_count, line) == new_name_at(before, line_count, line)
+  }
+}
+
+// Whether `after` is `before` with this name on this player's line, and nothing else.
+pub spec fn is_renaming(
+  before: [Page],
+  after: [Page],
+  line_count: LineCount,
+  player: Player,
+  name: Str,
+) -> Bool {
+  own = line_count + player
+  position = new_name_at(after, line_count, player)
+  position != 0
+    and has_text(after, line_count, position, name)
+    and match place(before, own) {
+      :open | :bye => false
+      :playing(entry) => place(after, own) == :playing(Entry { ..entry, text_at: position })
+      :withdrawn(entry) => place(after, own) == :withdrawn(Entry { ..entry, text_at: position })
+    }
+    and (every at in 1..2 * line_count { at == own or place(after, at) == place(before, at) })
+    and keeps_texts(before, after, line_count)
+}
+
 // Adds a text that has no control characters, and returns its position.
 pub fn add_text(edit pages: Pages, line_count: LineCount, text: Str) -> Size {
   require first_text_page(line_count) < pages.current.size
@@ -229,6 +278,9 @@ pub fn add_text(edit pages: Pages, line_count: LineCount, text: Str) -> Size {
 // Gives the player on a line a new name. The old one stays among the texts, so no score moves.
 pub fn set_name(edit pages: Pages, line_count: LineCount, player: Player, name: Str) {
   require player < line_count, first_text_page(line_count) < pages.current.size
+  proved require has_any_text(pages.current, line_count)
+  claim is_renaming(old pages.current, pages.current, line_count, player, name)
+  claim has_any_text(pages.current, line_count) and same_marks(pages, old pages)
 
   occupant = place(pages.current, line_count + player)
   entry = occupant.entry() else panic("a player's line has an entry")
