@@ -20,7 +20,7 @@ compared again with these counted as the same:
 - one space, and any run of Unicode white space
 
 If that finds several players, the edit is refused and lists them. Names are always stored and
-printed as the list had them.
+printed as the list had them, or as `rename` last gave them.
 
 To try a change first, open a session. Type its commands (`help` lists them), or pipe them in:
 
@@ -63,6 +63,17 @@ rests on its own match. Then only the score can be corrected. Anything else is r
 entries to take back first, in order, as in
 `first take back: Bo beat Ed in the final; Cy withdrew in the semifinals`.
 
+### Mending a name
+`rename PLAYER NAME` works as a command and in a session, on anyone in the draw:
+
+    $ draw cup rename 'flo ray' 'Flo Rae'
+    Flo Ray is now Flo Rae
+
+From then on the new name is printed in every round, and it's the one to type. Nothing else changes,
+not even a score that mentions the old name. NAME is read as a line of the list is, so the spaces
+around it don't count. If it's exactly the stored name, the answer is `nothing to rename`. It's
+refused if it's empty, has a control character, is `bye` or is another player's name.
+
 ### Exit codes
 | Exit code | Meaning |
 |-|-|
@@ -75,6 +86,7 @@ entries to take back first, in order, as in
   draw" and not as damage, and `new` may use the folder.
 - Turkish İ and ı don't match i and I. So type those letters as the list has them: `Işık` isn't
   found by `IŞIK`, nor `İpek` by `ipek`.
+- Builds from before `rename` was added report a draw that has a renamed player as damaged.
 
 ## How it's stored
 `pages` has 4,096-byte pages, each with a checksum. A command loads and checks all of them, and a
@@ -89,9 +101,9 @@ open then refuses to commit its edits. If you copy the backup into a folder that
 commands say that the journal belongs to another copy, and change nothing. Only then delete the
 journal, to keep the backup.
 
-In src/, pages.stet has the savepoints, store.stet the commit and recovery, sheet.stet the layout
-and bracket.stet and corrections.stet the rules, whose lemmas are in src/proofs/. Loading a draw of
-262,144 players takes about 50 ms.
+In src/, pages.stet has the savepoints, store.stet the commit and recovery, sheet.stet the layout,
+roster.stet and renames.stet the names, and bracket.stet and corrections.stet the rules, whose
+lemmas are in src/proofs/. Loading a draw of 262,144 players takes about 50 ms.
 
 ## What's proved
 - **Savepoints.** Going back to a savepoint makes every page what it was when that mark was set,
@@ -111,7 +123,7 @@ and bracket.stet and corrections.stet the rules, whose lemmas are in src/proofs/
 - **Reports.** A session answers "committed" just when it has committed all its edits. `new` and
   the single edits report success only after their commit.
 - **Names.** An edit's name means the player who has it, or else the only player whose name is like
-  it, or else nobody. So the list's own name always reaches its player, and an edit never picks one
+  it, or else nobody. So a player's own name always reaches them, and an edit never picks one
   of several lookalikes. Which characters count as alike is only tested.
 - **Results.** A result with a printable score is accepted exactly when the pages show the two named
   players in the same undecided match, and neither has withdrawn. The winner advances, and the score
@@ -126,10 +138,16 @@ and bracket.stet and corrections.stet the rules, whose lemmas are in src/proofs/
   it was. Sound draws with the same lines and entries have the same players, byes and walkovers in
   every match, so the draw is what it would have been without the mistake. A `correct` that gives
   the stored winner and score writes no page.
+- **Renames.** Giving a player the stored name changes nothing. Any other is accepted exactly when
+  it isn't empty, `bye` or another player's, and is printable. The pages then have it on that
+  player's line, and every other name, line, result, score and withdrawal is as it was. After any
+  edit or rollback, a session goes by the new names that its pages have, and for the other players
+  by the names that it loaded. What's trimmed from a name, and what counts as printable or as `bye`,
+  is only tested.
 - **Nothing else changes.** `result` and `withdraw` decide no match but their own, and the walkovers
   that its winner is then owed. They never change who won a decided match, or an earlier score. No
-  edit changes a stored name. A session's command that's refused changes no page and no savepoint.
-  `new` only commits to a store that has no pages.
+  edit but `rename` changes a name. A session's command that's refused changes no page, name or
+  savepoint. `new` only commits to a store that has no pages.
 - **Sound draws.** In a sound draw each player starts on their own line, each match's winner came
   from that match and hadn't withdrawn there, and no bye or walkover is still owed. A new draw is
   sound, every edit and rollback keeps it so, and no other kind is committed or shown.
@@ -160,4 +178,4 @@ copy's. A failure is reported as damage.
 - Which lines a correction prints, which entries its refusal lists, and that taking those back in
   that order clears the way.
 - That a commit doesn't write a page whose change was rolled back, and that many savepoints don't
-  make a commit or a rollback slow.
+  make a commit or a rollback slow, even with renames under them.
