@@ -107,60 +107,68 @@ lemmas are in src/proofs/. Loading a draw of 262,144 players takes about 50 ms.
 
 ## What's proved
 - **Savepoints.** Going back to a savepoint makes every page what it was when that mark was set,
-  however marks were nested or released. The pages that it lists as restored are exactly those of
-  the mark's pages that had changed, and pages added since are dropped. Earlier marks still stand
-  for the same pages. A plain `rollback` returns to the pages last read from the file or committed.
+  however marks were nested or released. It lists exactly the pages that it put back, and drops any
+  that were added since. You can still go back to an earlier mark. A plain `rollback` returns to the
+  draw as it was loaded or last committed.
 - **Loading.** The pages that are loaded are the file's bytes, and each matches its checksum, if
   nothing writes the file meanwhile. They're read under a lock, and only once the folder has been
   synced and any journal undone.
 - **Commits.** A commit that succeeds has written every page that's new or different, each at its
-  own position. It overwrites a page only under an exclusive lock, after seeing that the file still
-  holds the last commit, and after saving a journal that leads back to that commit and decodes as it
-  was encoded. It removes the journal only after a sync that follows its last write. It writes
-  nothing until it has seen that the folder's name still leads to the folder that was opened.
+  own position. Before it writes a page, it has:
+  - seen that the folder's name still leads to the folder that was opened
+  - locked the page file, and seen that it still holds the last commit
+  - saved a journal from which that commit can be restored
+
+  It removes the journal only after a sync that follows its last write.
 - **Recovery.** It writes every page of the journal and no other, cuts the file to its old size and
   syncs it, all before it removes the journal.
-- **Reports.** A session answers "committed" just when it has committed all its edits. `new` and
-  the single edits report success only after their commit.
-- **Names.** An edit's name means the player who has it, or else the only player whose name is like
-  it, or else nobody. So a player's own name always reaches them, and an edit never picks one
-  of several lookalikes. Which characters count as alike is only tested.
-- **Results.** A result with a printable score is accepted exactly when the pages show the two named
+- **Reports.** A session answers "committed" only when it has committed all its edits, and `new`
+  reports a draw only once it's committed. A single edit is reported only after a commit has
+  succeeded, but that this commit includes the edit is only tested.
+- **Names.** A name that you type means the player who has it, or else the only player whose name is
+  like it, or else nobody. So a player's own name always reaches them, and an edit never picks one
+  of several lookalikes.
+- **Results.** A result with a printable score is accepted exactly when the draw shows the two named
   players in the same undecided match, and neither has withdrawn. The winner advances, and the score
   is stored with that match.
 - **Withdrawals.** A withdrawal is accepted exactly when the named player has a match left to play.
   The opponent advances, at once or on reaching that match. A player who has withdrawn or lost is in
   no later round.
-- **Corrections.** `erase` and `reinstate` are accepted exactly when the pages have that result or
-  withdrawal, and its match has no winner who has since played or withdrawn. So is a `correct` with
-  a printable score, which is also accepted whenever it keeps the winner. Afterward the match is
-  undecided, or has the given winner and score, and every other result, score and withdrawal is as
-  it was. Sound draws with the same lines and entries have the same players, byes and walkovers in
-  every match, so the draw is what it would have been without the mistake. A `correct` that gives
-  the stored winner and score writes no page.
-- **Renames.** Giving a player the stored name changes nothing. Any other is accepted exactly when
-  it isn't empty, `bye` or another player's, and is printable. The pages then have it on that
-  player's line, and every other name, line, result, score and withdrawal is as it was. After any
-  edit or rollback, a session goes by the new names that its pages have, and for the other players
-  by the names that it loaded. What's trimmed from a name, and what counts as printable or as `bye`,
-  is only tested.
+- **Which corrections are accepted.** A correction is accepted exactly when the draw has that result
+  or withdrawal, any new score is printable, and it doesn't take the match from a winner who has
+  since played or withdrawn.
+- **What a correction changes.** Afterward the match is undecided, or has the given winner and
+  score. Every other result, score and withdrawal is as it was, and the byes and walkovers are what
+  they'd have been without the mistake. A `correct` that gives the stored winner and score changes
+  nothing.
+- **Renames.** Giving a player the name that they have changes nothing. Any other name is accepted
+  exactly when it's printable and isn't empty, `bye` or another player's. It's stored for that
+  player, and every other name, line, result, score and withdrawal is as it was. A rollback gives
+  back the names that it undoes.
 - **Nothing else changes.** `result` and `withdraw` decide no match but their own, and the walkovers
   that its winner is then owed. They never change who won a decided match, or an earlier score. No
   edit but `rename` changes a name. A session's command that's refused changes no page, name or
-  savepoint. `new` only commits to a store that has no pages.
+  savepoint. `new` only writes a draw where the page file is missing or empty.
 - **Sound draws.** In a sound draw each player starts on their own line, each match's winner came
   from that match and hadn't withdrawn there, and no bye or walkover is still owed. A new draw is
-  sound, every edit and rollback keeps it so, and no other kind is committed or shown.
+  sound, every edit and rollback keeps it so, and no other kind is committed. A stored draw is
+  checked for this each time it's loaded, so no other kind is shown.
 
-The proofs about files cover which calls are made, with what, and in which order. They don't model a
-crash, a disk or another process, and nothing stops a program that ignores the locks from replacing
-the file or moving the folder in the middle of a commit. The proofs about the draw read it with the
-code's own layout.
+These rules share some gaps:
+- The proofs about files cover which calls are made, with what, and in which order. They don't model
+  a crash, a disk or another process. Nothing stops a program that ignores the locks from replacing
+  the file or moving the folder in the middle of a commit.
+- The proofs about names start from the names that were loaded. That a player who hasn't been
+  renamed is loaded with the name from your list is only tested.
+- So is what counts as printable, as `bye` or as a lookalike, and what's trimmed from a name.
+- The proofs about the draw read the pages the same way as the program does, so they wouldn't notice
+  a change of layout that made older files unreadable.
 
 ## What's checked at run time
 Each command checks the draw as it loads it: the checksums, the header, the names, the scores and
-that it's sound. Recovery checks the journal's checksum, and that the page file isn't another
-copy's. A failure is reported as damage.
+that it's sound. A whole page from another copy of the draw can pass these checks. Recovery checks
+the journal's checksum, and that the file's pages are ones which the interrupted commit found or
+wrote. A failure is reported as damage.
 
 ## What's only tested
 - That a kill, a power cut or a failing disk leaves the last commit whole, even during recovery. A
@@ -169,9 +177,10 @@ copy's. A failure is reported as damage.
   commit.
 - That damaged files are reported, that all that's committed loads again, and that the page file's
   layout stays the same.
-- That recovery tells the journal's own page file from another copy.
+- That recovery tells the journal's own page file from another copy. REVIEWS.md has a case where it
+  doesn't.
 - That a folder which was moved away and back again still commits.
-- Reading the list of players, and that its names read back from a new draw.
+- Reading the list of players.
 - That a session takes a score from its line as it was typed.
 - Which edit or savepoint the words of a command ask for, and the wording of all that's printed,
   including the draw that `show` prints. Random sessions are compared with a model.
