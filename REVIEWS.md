@@ -60,3 +60,76 @@ I saw each of these. They're documented or could be deliberate, but could hurt a
   that commit under 1 s.
 
 I didn't try a power cut.
+
+## 2027-01-06, second review, of bcad623
+The code is the same as in the review above, and I looked where that one didn't. I found no new kind
+of bug, but the one above has a worse form, which loses a committed result.
+
+### Bug: a backup that's refreshed in place can lose a committed result
+Back up after a crash, enter the lost result again, and back up to the same place. Each copy is of
+the whole folder, while nobody is editing it, as README.md asks:
+
+    printf '%s\n' Ann Bo Cy Di | draw cup new
+    strace -o /dev/null -e inject=pwrite64:signal=KILL:when=2 draw cup result Ann Bo 6-4 6-3
+    cp -R cup/. backup
+    draw cup result Ann Bo 6-4 6-3
+    cp -R cup/. backup
+    rm -r cup
+    cp -R backup cup
+    draw cup show
+
+- **Right answer:** `Ann beat Bo 6-4 6-3`, which was reported as stored before the last backup, and
+  is in its page file. Or else exit 3, `the journal belongs to another copy of the draw`, and no
+  file changed, since the first copy's journal is still in the backup. README.md promises that for a
+  draw that's copied into a folder with a journal. It's what happens if `withdraw Cy` also comes
+  before the second copy.
+- **What it did:** exit 0 with no warning, and `Ann v Bo`. `draw backup show` did the same, and took
+  the result out of the backup too, so no copy had it.
+
+The review above calls this minor because the backup's folder is untouched, but here it isn't. It's
+still rare: it takes a kill in mid-commit, a backup before the next command, and another backup when
+just that edit has been made again.
+
+### For the owner to decide
+I saw each of these, and none is listed above. They're documented or could be deliberate.
+- **A script that's pasted at a terminal goes on after a refusal.** I pasted `savepoint injury`,
+  `withdraw Cy`, `rollback to Injury` and `commit`. The rollback was refused, the trial withdrawal
+  was committed, and the session later exited with 0. A piped script stops at the refusal.
+- **A full disk at `commit` ends a session at a terminal,** with exit 3. The last commit is safe,
+  but the referee can't free some space and try again, and has to retype every edit since.
+- **An edit can wait for the page file without a limit.** While another process held a reader's
+  lock, as a suspended `show` could, `withdraw` said that it was waiting, and still was after 20 s.
+  The five seconds in NOTES.md only cover waiting for another editor.
+- **A copy made with hard links (`cp -al`) isn't a backup.** It changes with each edit, and doesn't
+  get the journal. After a kill, it showed a withdrawal that was never committed.
+- **The journal doesn't take the page file's permissions.** With `pages` at mode 600, a killed
+  `rename` left a journal at 644, which had the old pages in it.
+- **`show` can fail on a folder that can't be synced,** even with no journal. I only saw that with
+  injected errors, such as EROFS, and didn't try a real read-only disk.
+- **The messages of `new` can mislead.** For six names it says `fill it with lines that say bye`,
+  but two at the end are then refused as a bye against a bye. Its line numbers skip blank lines, so
+  a tab on a file's seventh line was reported as `line 4 has a control character`.
+- **A name that's pasted with a direction mark** (U+200F, after a Hebrew name) gets the whole list
+  refused for a control character that the referee can't see.
+- **A draw from the first build can have a byte-order mark in a name,** if its list was joined from
+  two files. The name as it looks doesn't find that player, even for `rename`.
+
+### What I tried, and found right
+- Power cuts, by a model and not on a real disk. I recorded the built program's file calls, and
+  after each one made folders in which unsynced sectors were kept, lost or garbled, and unsynced
+  changes of name were kept or lost. All 3,144 from `new` and commits, and 1,891 from recoveries,
+  came back byte for byte as the last reported commit or the one under way.
+- Real short writes, from 274 limits on the file's size during a commit that adds pages. Three kills
+  in a row before the journal got its name left one temporary file, which the next commit removed.
+- 4,000 page files with changed bytes. The 500 with stale checksums were all reported as damaged.
+  The rest had their checksums made right again, and none caused a panic.
+- Draws and journals left by the builds of 088bf82 and 104b08d: they recover, and can be corrected
+  and renamed.
+- `show` during 5,000 commits in a row, and edits among up to 32 loops of `show`. Neither kept the
+  other out. The slowest edit took 1.6 s, with 1,048,576 players.
+- About 40 odd folder paths, such as `show`, `.`, `..`, ones through links and one that isn't UTF-8.
+  Players named `help`, `--` and `@f`, Greek and Persian names, and lists in UTF-16 or with bare CRs.
+- A session fed a byte at a time, non-blocking pipes, and Ctrl-D, an arrow key and a hang-up at a
+  terminal.
+- 32,768 nested savepoints with a result under each (0.3 s, 273 MB), 200,000 rollbacks (0.7 s),
+  65,536 renames rolled back (0.4 s), and a score of 300 MB.
