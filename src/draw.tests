@@ -30,6 +30,70 @@ test "a journal that a crash left isn't applied to a backup that's copied over t
   expect Fs.files["cup/pages"] == Fs.files["backup/pages"]
 }
 
+// Makes the next commit fail just before it would have taken effect, and so leave its journal.
+fn interrupt_next_commit() { FileControl.remove_in.answer_next(:failed(:denied)) }
+
+fn commit_edit(folder: Path, change: fn(edit Draw) -> Text fails Refused) {
+  var draw = Draw.open(folder)
+  _ = change(edit draw)
+  draw.commit()
+}
+
+fn create_four(folder: Path) { create(folder, rosters.parse("Ann\nBo\nCy\nDi")) }
+
+const foreign_journal = "the journal belongs to another copy of the draw"
+
+// Expects that the draw can't be shown, edited or replaced, and that trying changes no file.
+fn expect_damaged(folder: Path, problem: Str) {
+  before = copy Fs.files
+  for attempt in ["show", "edit", "new"] {
+    reported: Text? = {
+      match attempt {
+        "show" => _ = describe_committed(folder)
+        "edit" => _ = Draw.open(folder)
+        else => create_four(folder)
+      }
+
+      none
+    } catch page_file.Damaged(damage) {
+      damage.problem
+    }
+
+    expect reported == problem
+  }
+
+  expect Fs.files == before
+}
+
+test "a journal that's left in a backup doesn't undo the same result, entered again" {
+  create_four("cup")
+  interrupt_next_commit()
+  expect enter("cup", "Ann", "Bo", "6-4 6-3") fails io.Error { .. }
+  io.make_folders("backup")
+  io.copy_file("cup/journal", "backup/journal")
+  enter("cup", "Ann", "Bo", "6-4 6-3")
+  io.copy_file("cup/pages", "backup/pages")
+  expect_damaged("backup", foreign_journal)
+}
+
+test "a journal isn't applied to a backup that has the entries which its commit would have left" {
+  create_four("cup")
+  backup = io.read("cup/pages")
+  commit_edit("cup", (edit draw) => draw.withdraw("Bo"))
+  interrupt_next_commit()
+  expect commit_edit("cup", (edit draw) => draw.reinstate("Bo")) fails io.Error { .. }
+  io.save("cup/pages", backup)
+  expect_damaged("cup", foreign_journal)
+}
+
+test "the journal of a new draw doesn't empty another that has the same list" {
+  create_four("backup")
+  interrupt_next_commit()
+  expect create_four("cup") fails io.Error { .. }
+  io.copy_file("backup/pages", "cup/pages")
+  expect_damaged("cup", foreign_journal)
+}
+
 // In each of these, the first four count as the same, and the last only looks like them.
 const apostrophes: List<Text> = ["'", "\u{2018}", "\u{2019}", "\u{2019}", "\u{2bc}"]
 const hyphens: List<Text> = ["-", "\u{2010}", "\u{2011}", "\u{2013}", "\u{2014}"]
