@@ -94,6 +94,88 @@ test "the journal of a new draw doesn't empty another that has the same list" {
   expect_damaged("cup", foreign_journal)
 }
 
+table Twin | path: Path {
+  cup      | "cup"
+  other    | "other"
+}
+
+// There are few, and some take back others, so that many commits leave the same entries.
+type Change = withdraw | reinstate | win | erase | other_win | long_score | rename | rename_back
+
+fn Draw.apply(edit self, change: Change) -> Text {
+  match change {
+    :withdraw => @withdraw("Bo")
+    :reinstate => @reinstate("Bo")
+    :win => @enter_result("Ann", "Bo", "6-0 6-0")
+    :erase => @erase("Ann", "Bo")
+    :other_win => @enter_result("Di", "Cy", "7-6 7-6")
+    :long_score => @enter_result("Ann", "Bo", "6".repeat(5000))
+    :rename => @rename("Cy", "CY")
+    :rename_back => @rename("Cy", "Cy")
+  }
+}
+
+// A change that's refused, or has nothing to do, is skipped.
+type Step = commit(Twin, Change) | duplicate(from: Twin, to: Twin)
+type Steps = List<Step> where it.size <= 8
+
+// What one commit left.
+data Version { file: List<u8>, shown: Text }
+
+fn version_in(folder: Path) -> Version {
+  Version { file: io.read("{folder}/pages"), shown: describe_committed(folder) }
+}
+
+// Makes both twins from one list, and takes the steps. Returns a version for each commit, and the
+// position of the one that "cup" ends with.
+fn make_history(steps: Steps) -> (List<Version>, Int) {
+  for twin in Twin.all { create_four(twin.path) }
+  var versions = Twin.all.map(twin => version_in(twin.path)), latest = [0, 1]
+  for step in steps {
+    match step {
+      :commit(twin, change) => {
+        var draw = Draw.open(twin.path)
+        _ = draw.apply(change) catch Refused(_) { continue }
+        if not draw.store.pages.has_edits() { continue }
+        draw.commit()
+        latest[Int(twin)] = versions.size
+        versions.push(version_in(twin.path))
+      }
+      :duplicate(from, to) => {
+        io.save("{to.path}/pages", io.read("{from.path}/pages"))
+        latest[Int(to)] = latest[Int(from)]
+      }
+    }
+  }
+
+  (versions, latest[0])
+}
+
+test "of all the commits that any copy has made, a journal only goes back to the one before its own" (
+  steps: Steps,
+) {
+  (versions, start) = make_history(steps)
+  for change in Change.all {
+    var draw = Draw.open("cup")
+    _ = draw.apply(change) catch Refused(_) { continue }
+    if not draw.store.pages.has_edits() { continue }
+    interrupt_next_commit()
+    expect draw.commit() fails io.Error { .. }
+
+    io.make_folders("backup")
+    for at, version in versions {
+      io.copy_file("cup/journal", "backup/journal")
+      io.save("backup/pages", version.file)
+      if at == start {
+        expect describe_committed("backup") == version.shown
+        expect io.read("backup/pages") == version.file
+      } else {
+        expect_damaged("backup", foreign_journal)
+      }
+    }
+  }
+}
+
 // In each of these, the first four count as the same, and the last only looks like them.
 const apostrophes: List<Text> = ["'", "\u{2018}", "\u{2019}", "\u{2019}", "\u{2bc}"]
 const hyphens: List<Text> = ["-", "\u{2010}", "\u{2011}", "\u{2013}", "\u{2014}"]
