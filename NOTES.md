@@ -16,7 +16,8 @@ None.
 6. An edit that's refused changes nothing. Only the corrections (`correct`, `erase` and
    `reinstate`) can change a match that's been decided.
 7. A damaged draw is reported, and never shown or edited as if it were sound.
-8. Neither a commit nor a recovery mixes its pages with those of another copy of the draw.
+8. Neither a commit nor a recovery mixes its pages with those of another copy of the draw. A journal
+   only undoes the commit that wrote it, and not another that made the same entries.
 9. When it says "committed", the edits are in the draw that had the folder's name as the commit
    began.
 10. A score is stored as I typed it, but for its spacing and one enclosing pair of quotes.

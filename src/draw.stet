@@ -7,6 +7,7 @@ import ./bracket {
 import ./pages { same_marks }
 import ./renames { Renames }
 import ./roster as rosters { Roster, is_free, is_replacement }
+import ./seal { same_contents }
 import ./sheet { Player, has_names, is_renaming, keeps_names }
 import ./store { Store, starts_from_file }
 import ./wording
@@ -342,7 +343,7 @@ pub fn Draw.roll_back_to(edit self, depth: Size) -> List<Size> {
 
 pub fn Draw.commit(edit self) {
   claim if succeeds {
-    Store.commit returned _ and @store.stored == old @store.pages.current
+    Store.commit returned _ and same_contents(@store.stored, old @store.pages.current)
   }
 
   // Even a commit that fails forgets the savepoints.

@@ -7,6 +7,7 @@ import server/scenarios {
 }
 import ./journal
 import ./pages { Page, Undo, blank_page }
+import ./seal
 
 const entrants = "Ann\nbye\nBo\nCy\nDi\nEd\nFlo Ray\nGus\n"
 
@@ -28,6 +29,28 @@ fn failed(exit_code: Int, message: Str) -> CommandResult {
 
 fn stored_pages() -> List<u8> {
   read_file_bytes("cup/pages") else panic("the draw has been made")
+}
+
+// A draw's pages, without their checksums.
+fn contents_of(folder: Str) -> List<Page> {
+  file = read_file_bytes("{folder}/pages") else panic("the draw has been made")
+  file.chunks(page_file.page_size).map(block => {
+    var page = blank_page
+    page.copy_from(block[..page.size])
+    page
+  })
+}
+
+// A draw's page file, as a build from before seals would have written it.
+fn unsealed_file(folder: Str) -> List<u8> {
+  var contents = contents_of(folder), file = List<u8>()
+  contents[0][seal.seal_at..].fill(0)
+  for number, page in contents {
+    file.extend(page)
+    file.put_le32(page_file.checksum(number, page))
+  }
+
+  file
 }
 
 test "a new draw is shown round by round" with scenarios {
@@ -106,11 +129,11 @@ test "a folder whose first commit never happened has no draw" with scenarios {
 test "the layout of the page file stays the same" with scenarios {
   with_draw(() => {
     expect run_session_of("result Bo Cy 6-4 6-3\nwithdraw Ed\ncommit\n").exit_code == 0
-    expect codec.hex(sha256.sha256(stored_pages()))
+    expect codec.hex(sha256.sha256(unsealed_file("cup")))
       == "f8b6f492ec2ec097dc68ab1c947306ad827749345f3b2e91b9f18353ede11038"
 
     expect run_session_of("rename Ed Eddie\nrename Ann Anne\ncommit\n").exit_code == 0
-    expect codec.hex(sha256.sha256(stored_pages()))
+    expect codec.hex(sha256.sha256(unsealed_file("cup")))
       == "3323a6a33f98f0c63e509bad11144b56617c210aeead9ba0cea3e28618ee935f"
   })
 }
@@ -241,10 +264,10 @@ test "undoing a withdrawal keeps the edits before its savepoint" with scenarios 
         nothing to commit
         """)
 
-    // The file is, byte for byte, that of a draw in which only the first result was entered.
+    // But for its seal, the file is that of a draw in which only the first result was entered.
     expect run_command("plate new", input: entrants).exit_code == 0
     expect run_command("plate result Bo Cy 6-4 6-3").exit_code == 0
-    expect read_file_bytes("plate/pages") == stored_pages()
+    expect unsealed_file("plate") == unsealed_file("cup")
   })
 }
 
@@ -496,23 +519,18 @@ test "of two runs that make the same draw at once, one wins" with scenarios {
   )
 }
 
-// The stored pages, without their checksums.
-fn stored_contents() -> List<Page> {
-  stored_pages().chunks(page_file.page_size).map(block => {
-    var page = blank_page
-    page.copy_from(block[..page.size])
-    page
-  })
-}
-
 test "a command can run while another is recovering" (first: Concurrent, second: Concurrent)
     with scenarios {
   with_draw(() => {
     // This is what a crash leaves just before a commit would have removed its journal.
-    before = stored_contents()
+    before = contents_of("cup")
     expect run_command("cup withdraw Gus").exit_code == 0
-    undo = Undo { page_count: before.size, originals: Map.of_pairs([(1, before[1])]) }
-    write_file("cup/journal", journal.encode(undo, stored_contents()))
+    undo = Undo {
+      page_count: before.size,
+      originals: Map.of_pairs([(0, before[0]), (1, before[1])]),
+    }
+
+    write_file("cup/journal", journal.encode(undo, contents_of("cup")))
 
     check_concurrent(first.arguments, second.arguments, reads: ["cup show"], busy: ["is busy"])
   })
@@ -581,12 +599,12 @@ test "a reinstated player is back in the match, and the opponent loses the walko
 
 test "if both players of a match dropped out, the second is reinstated first" with scenarios {
   with_draw(() => {
-    before = stored_pages()
+    before = unsealed_file("cup")
     enter_all(["withdraw Bo", "withdraw Cy"])
     expect run_command("cup reinstate Bo")
       == failed(1, "first take back: Cy withdrew in the semifinals")
     enter_all(["reinstate Cy", "reinstate Bo"])
-    expect stored_pages() == before
+    expect unsealed_file("cup") == before
   })
 }
 
@@ -758,10 +776,10 @@ test "whatever fails, a correction and its walkovers are stored together or not 
 // The journal then has a page that the commit writes again as it was.
 test "whatever fails, edits that cancel out leave the draw as it was" with scenarios {
   with_draw(() => {
-    before = stored_pages()
+    before = unsealed_file("cup")
     _ = simulate(() => run_session_of("withdraw Bo\nreinstate Bo\ncommit\n"))
     expect run_command("cup show").exit_code == 0
-    expect stored_pages() == before
+    expect unsealed_file("cup") == before
   })
 }
 
@@ -932,11 +950,11 @@ test "a rollback gives back the names that it undoes, even two that were swapped
         "line 13: nobody in the draw is named Anne",
       )
 
-    // The file is, byte for byte, that of a draw in which the others were never renamed.
+    // But for its seal, the file is that of a draw in which the others were never renamed.
     expect run_command("plate new", input: entrants).exit_code == 0
     expect run_command("plate rename Bo Bob").exit_code == 0
     expect run_command("plate result Bob Cy").exit_code == 0
-    expect read_file_bytes("plate/pages") == stored_pages()
+    expect unsealed_file("plate") == unsealed_file("cup")
   })
 }
 

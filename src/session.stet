@@ -2,6 +2,7 @@
 import ./draw { Draw, Refused }
 import ./pages { Pages, lists_changes, same_marks }
 import ./roster { is_printable }
+import ./seal { same_contents }
 import ./store { Store }
 import ./wording
 import ./words
@@ -39,7 +40,7 @@ pub fn run_line(edit draw: Draw, line: [u8]) -> Reply {
   }
 
   claim if succeeds and Store.commit returned _ {
-    draw.store.stored == old draw.store.pages.current
+    same_contents(draw.store.stored, old draw.store.pages.current)
   }
 
   text = line.utf8() else fail Refused { reason: "the line isn't UTF-8" }

@@ -1,8 +1,8 @@
 // How a draw sheet is laid out in pages.
 //
-// Page 0 is the header. After it come the places, and then the texts: the list's name for each line
-// of the draw, followed by the scores and new names as they were entered. A text ends with a line
-// feed, and may run on into the next page.
+// Page 0 is the header, whose end is left free for the store's seal. After it come the places, and
+// then the texts: the list's name for each line of the draw, followed by the scores and new names
+// as they were entered. A text ends with a line feed, and may run on into the next page.
 //
 // Places are numbered as in a binary heap. Match m is between places 2m and 2m + 1, and its winner
 // goes in place m. So place 1 is the champion's, and line i of the draw is place line_count + i.

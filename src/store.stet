@@ -10,6 +10,7 @@ import io
 import ./journal { Journal }
 import ./page_file { Damaged, page_size, read_page, read_pages, write_page }
 import ./pages { Page, Pages, Undo, undoes }
+import ./seal { same_contents, sealed_header }
 
 // This is long enough for a queue of single commands, but not for a referee's open session.
 const editor_wait = 5s
@@ -211,7 +212,8 @@ fn leads_to(path: Path, folder: io.Folder) -> Bool {
 // again, since only recovery can tell whether the commit took effect.
 pub fn Store.commit(edit self) {
   proved require starts_from_file(self)
-  claim @pages.current == old @pages.current and @pages.marks.size == 1 and starts_from_file(self)
+  claim same_contents(@pages.current, old @pages.current)
+  claim @pages.marks.size == 1 and starts_from_file(self)
   claim @stored == if succeeds { @pages.current } else { old @stored }
 
   claim if succeeds { write_changes returned _ or @pages.current == old @stored }
@@ -228,19 +230,25 @@ pub fn Store.commit(edit self) {
   }
 
   // Every page that's new or different is written, with what the transaction has for it.
-  claim before write_page(_, number, page) { (old @pages.current).get(number) == page }
-  claim if succeeds {
-    every number, page in old @pages.current {
-      (old @stored).get(number) == page or is_written(number)
+  claim before write_page(_, number, page) {
+    if number == 0 {
+      last sealed_header(edited) returned header and edited == old @pages.current and header == page
+    } else {
+      (old @pages.current).get(number) == page
     }
+  }
+
+  claim if succeeds {
+    every number, page in @pages.current { (old @stored).get(number) == page or is_written(number) }
   }
 
   // What goes into the journal leads back to the last commit.
   claim before write_changes(_, undo, current) {
-    current == old @pages.current and undoes(undo, current, old @stored)
+    same_contents(current, old @pages.current) and undoes(undo, current, old @stored)
   }
 
   if @pages.has_edits() {
+    @pages.write(0, sealed_header(@pages.current))
     undo = @pages.prepare_commit()
     if not leads_to(@path, @folder) { fail Replaced {} }
     write_changes(@folder, undo, @pages.current)

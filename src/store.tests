@@ -7,6 +7,21 @@ with Fs, Disk, FileInfo, FileControl = FakeDisk.new()
 
 fn filled(fills: [u8]) -> List<Page> { fills.map(byte => [byte; page_capacity]) }
 
+// Fills in the seal with the byte that the rest of its page has.
+fn refilled(take pages: List<Page>) -> List<Page> {
+  if not pages.is_empty() {
+    fill = pages[0][0]
+    pages[0][seal.seal_at..].fill(fill)
+  }
+
+  pages
+}
+
+fn sealed(take pages: List<Page>) -> List<Page> {
+  pages[0] = sealed_header(pages)
+  pages
+}
+
 fn first_commit() {
   create("draw")
   var store = Store.open("draw")
@@ -33,19 +48,26 @@ fn second_commit_succeeds() -> Bool {
   true
 }
 
+// Saves the journal of a commit that overwrites just page 0, and returns what it would put there.
+fn save_journal(fills: [u8]) -> Page {
+  undo = Undo { page_count: 3, originals: Map.of_pairs([(0, read_committed("draw")[0])]) }
+  after = sealed(filled(fills))
+  io.save("draw/journal", journal.encode(undo, after))
+  after[0]
+}
+
 // Leaves a journal, and a page file that's partly overwritten.
 fn leave_interrupted_commit() {
-  undo = Undo { page_count: 3, originals: Map.of_pairs([(0, [1; page_capacity])]) }
-  io.save("draw/journal", journal.encode(undo, filled([4, 2, 3, 6])))
+  header = save_journal([4, 2, 3, 6])
   file = io.open_to_write("draw/pages")
-  write_page(file, 0, [4; page_capacity])
+  write_page(file, 0, header)
   file.add("half a page")
 }
 
 test "a commit is read back, and leaves no journal" {
   first_commit()
   second_commit()
-  expect read_committed("draw") == filled([4, 2, 5, 6])
+  expect refilled(read_committed("draw")) == filled([4, 2, 5, 6])
   expect io.list_names("draw") == ["pages"]
 }
 
@@ -61,17 +83,17 @@ test "a commit doesn't write a page whose change was rolled back" {
   store.commit()
   page_writes = Disk.write_at.calls[earlier..].filter(call => call.args.data.size == page_size)
   expect page_writes.map(call => call.args.at) == [0]
-  expect read_committed("draw") == filled([4, 2, 3])
+  expect refilled(read_committed("draw")) == filled([4, 2, 3])
 }
 
 test "a reader doesn't see an open transaction, and a second editor is kept out" {
   first_commit()
   var store = Store.open("draw")
   store.pages.write(0, [9; page_capacity])
-  expect read_committed("draw") == filled([1, 2, 3])
+  expect refilled(read_committed("draw")) == filled([1, 2, 3])
   expect Store.open("draw") fails Busy {}
   store.commit()
-  expect read_committed("draw") == filled([9, 2, 3])
+  expect refilled(read_committed("draw")) == filled([9, 2, 3])
 }
 
 test "a crash at any step of a commit, and again of its recovery, leaves one whole version" {
@@ -92,7 +114,8 @@ test "a crash at any step of a commit, and again of its recovery, leaves one who
   Disk.restart(each(0..3))
 
   found = read_committed("draw")
-  expect found == filled([4, 2, 5, 6]) or (not is_acknowledged and found == filled([1, 2, 3]))
+  expect refilled(found) == filled([4, 2, 5, 6])
+    or (not is_acknowledged and refilled(found) == filled([1, 2, 3]))
   expect seen is none or seen == found
   expect not Fs.files.has("draw/journal")
 }
@@ -101,7 +124,7 @@ test "recovery puts back a page that was overwritten" {
   first_commit()
   before = copy Fs.files["draw/pages"]
   leave_interrupted_commit()
-  expect read_committed("draw") == filled([1, 2, 3])
+  expect refilled(read_committed("draw")) == filled([1, 2, 3])
   expect Fs.files["draw/pages"] == before
 }
 
@@ -109,11 +132,10 @@ test "recovery puts back a page that was overwritten" {
 // it happens during the wait for its lock.
 test "a power cut can't take back a commit that a reader has seen" {
   first_commit()
-  undo = Undo { page_count: 3, originals: Map.of_pairs([(0, [1; page_capacity])]) }
-  io.save("draw/journal", journal.encode(undo, filled([4, 2, 3])))
+  header = save_journal([4, 2, 3])
   folder = io.Folder.open_to_edit("draw")
   file = lock_to_write(folder)
-  write_page(file, 0, [4; page_capacity])
+  write_page(file, 0, header)
   file.sync()
   folder.remove("journal", durable: false)
 
@@ -125,7 +147,7 @@ test "a power cut can't take back a commit that a reader has seen" {
     load(folder)
   }
 
-  expect seen == filled([4, 2, 3])
+  expect refilled(seen) == filled([4, 2, 3])
   Disk.restart(each(0..4))
   expect read_committed("draw") == seen
 }
@@ -134,7 +156,7 @@ test "recovery cuts off an added page that shows what the disk held earlier" {
   first_commit()
   leave_interrupted_commit()
   write_page(io.open_to_write("draw/pages"), 3, [7; page_capacity])
-  expect read_committed("draw") == filled([1, 2, 3])
+  expect refilled(read_committed("draw")) == filled([1, 2, 3])
 }
 
 test "a page that the disk can't read isn't taken for another copy's" {
@@ -144,7 +166,7 @@ test "a page that the disk can't read isn't taken for another copy's" {
   found = journal.decode(folder.read("journal")) else panic("it has just been saved")
   Disk.read_at.answer_next(:failed(:other))
   expect not is_another_copy(lock_to_write(folder), found)
-  expect read_committed("draw") == filled([1, 2, 3])
+  expect refilled(read_committed("draw")) == filled([1, 2, 3])
 }
 
 test "a journal of the first version, which was just an Undo, is still recovered" {
@@ -154,7 +176,7 @@ test "a journal of the first version, which was just an Undo, is still recovered
     bytes.encode(Undo { page_count: 3, originals: Map.of_pairs([(0, [1; page_capacity])]) })
   saved.put_le32(crc.crc32c(0, saved))
   io.save("draw/journal", saved)
-  expect read_committed("draw") == filled([1, 2, 3])
+  expect refilled(read_committed("draw")) == filled([1, 2, 3])
 }
 
 test "a damaged journal is reported, and kept" {
@@ -181,8 +203,8 @@ test "a commit is refused if an identical store has taken its name" {
   io.rename("draw", "moved")
   first_commit()
   expect store.commit() fails Replaced {}
-  expect read_committed("draw") == filled([1, 2, 3])
-  expect read_committed("moved") == filled([1, 2, 3])
+  expect refilled(read_committed("draw")) == filled([1, 2, 3])
+  expect refilled(read_committed("moved")) == filled([1, 2, 3])
 }
 
 table Spot | path: Path {
@@ -223,7 +245,7 @@ test "wherever folders are moved, a commit goes to the one that was opened, by i
     store.commit()
   } else if opened_at == :given {
     store.commit()
-    expect read_committed("draw") == filled([1, 9, 3])
+    expect refilled(read_committed("draw")) == filled([1, 9, 3])
     expected["draw/pages"] = Fs.files["draw/pages"]
   } else {
     expect store.commit() fails Replaced {}
@@ -271,33 +293,52 @@ fn commit_pages(path: Path, wanted: [Page]) {
   store.commit()
 }
 
+fn blocks_in(path: Path) -> List<List<u8>> {
+  io.read("{path}/pages").chunks(page_size).map(block => copy block)
+}
+
+type Source = other | before | after
+
+// The file is another store's, with some pages from before or after the commit in place of its own.
 test "recovery only changes a file that the interrupted commit could have left" (
   start: Fills?,
   changes: Fills,
   other: Fills,
+  sources: [Source; 3],
 ) {
-  before = filled(start else [])
-  after = filled(changes) + before[min(changes.size, before.size)..]
-  if after == before { return }
-  commit_pages("draw", before)
+  first = filled(start else [])
+  second = filled(changes) + first[min(changes.size, first.size)..]
+  if second == first { return }
+  commit_pages("draw", first)
+  before = blocks_in("draw")
   FileControl.remove_in.answer_next(:failed(:denied))
-  expect commit_pages("draw", after) fails io.Error { .. }
+  expect commit_pages("draw", second) fails io.Error { .. }
+  after = blocks_in("draw")
 
-  copied = filled(other)
-  commit_pages("other", copied)
-  io.copy_file("other/pages", "draw/pages")
+  commit_pages("other", filled(other))
+  var copied = blocks_in("other")
+  for number in 0..copied.size {
+    match sources[number] {
+      :before if number < before.size => copied[number] = before[number]
+      :after if number < after.size => copied[number] = after[number]
+      else => {}
+    }
+  }
+
+  file = copied.flat_map(block => block)
+  io.save("draw/pages", file)
 
   // A crash may leave anything in the pages that a commit adds, so those only count in the first.
   telling = if before.is_empty() { copied.size } else { before.size }
   var could_be_left = copied.size >= before.size
-  for number, page in copied.first_items(telling) {
-    if before.get(number) != page and after.get(number) != page { could_be_left = false }
+  for number, block in copied.first_items(telling) {
+    if before.get(number) != block and after.get(number) != block { could_be_left = false }
   }
 
   if could_be_left {
-    expect read_committed("draw") == before
+    expect refilled(read_committed("draw")) == first and blocks_in("draw") == before
   } else {
     expect read_committed("draw") fails Damaged { .. }
-    expect Fs.files["draw/pages"] == Fs.files["other/pages"] and Fs.files.has("draw/journal")
+    expect Fs.files["draw/pages"] == file and Fs.files.has("draw/journal")
   }
 }
