@@ -94,6 +94,18 @@ test "the journal of a new draw doesn't empty another that has the same list" {
   expect_damaged("cup", foreign_journal)
 }
 
+const mixed_pages = "its pages aren't those of one commit"
+
+test "half of another copy doesn't pass as a sound draw" {
+  create_four("cup")
+  io.make_folders("other")
+  io.copy_file("cup/pages", "other/pages")
+  enter("cup", "Ann", "Bo", "6-0 6-0")
+  enter("other", "Di", "Cy", "7-6 7-6")
+  io.open_to_write("cup/pages").write_at(0, io.read("other/pages")[..2 * page_file.page_size])
+  expect_damaged("cup", mixed_pages)
+}
+
 table Twin | path: Path {
   cup      | "cup"
   other    | "other"
