@@ -188,6 +188,30 @@ test "of all the commits that any copy has made, a journal only goes back to the
   }
 }
 
+// Each page is from one of two commits, and the file ends where that commit has none.
+test "a file that's pieced together from commits opens only if all of it is one commit's" (
+  steps: Steps,
+) {
+  (versions, last) = make_history(steps)
+  io.make_folders("mix")
+  for other in versions {
+    for choices in 0..16 {
+      var file = List<u8>()
+      for number in 0..4 {
+        source = if ((choices >> number) & 1) == 0 { versions[last] } else { other }
+        file.extend(source.file.slice(file.size, file.size + page_file.page_size) else break)
+      }
+
+      io.save("mix/pages", file)
+      if versions.first_where(version => version.file == file) is some(whole) {
+        expect describe_committed("mix") == whole.shown
+      } else {
+        expect_damaged("mix", mixed_pages)
+      }
+    }
+  }
+}
+
 // In each of these, the first four count as the same, and the last only looks like them.
 const apostrophes: List<Text> = ["'", "\u{2018}", "\u{2019}", "\u{2019}", "\u{2bc}"]
 const hyphens: List<Text> = ["-", "\u{2010}", "\u{2011}", "\u{2013}", "\u{2014}"]
