@@ -15,7 +15,8 @@ None.
    I reinstate them.
 6. An edit that's refused changes nothing. Only the corrections (`correct`, `erase` and
    `reinstate`) can change a match that's been decided.
-7. A damaged draw is reported, and never shown or edited as if it were sound.
+7. A damaged draw is reported, and never shown or edited as if it were sound. A stored draw that's
+   shown or edited is, as a whole, one that was committed.
 8. Neither a commit nor a recovery mixes its pages with those of another copy of the draw. A journal
    only undoes the commit that wrote it, and not another that made the same entries.
 9. When it says "committed", the edits are in the draw that had the folder's name as the commit

@@ -84,8 +84,16 @@ test "new never replaces a draw, and makes none from a bad list" with scenarios 
 
 test "a damaged draw isn't shown, edited or replaced" with scenarios {
   with_draw(() => {
-    var damaged = stored_pages()
-    damaged[5000] ^= 1
+    var damaged = stored_pages(), problem = "page 1 doesn't match its checksum"
+    if each(true, false) {
+      damaged[5000] ^= 1
+    } else {
+      // It's being copied back over a later draw, and has got as far as the page of text.
+      expect run_command("cup result Di Ed 6-0 6-0").exit_code == 0
+      damaged[2 * page_file.page_size..].copy_from(stored_pages()[2 * page_file.page_size..])
+      problem = "its pages aren't those of one commit"
+    }
+
     write_file("cup/pages", damaged)
     command = each(
       "show",
@@ -99,7 +107,7 @@ test "a damaged draw isn't shown, edited or replaced" with scenarios {
       "new",
     )
     expect run_command("cup {command}", input: entrants)
-      == failed(3, "the draw is damaged: page 1 doesn't match its checksum")
+      == failed(3, "the draw is damaged: {problem}")
     expect stored_pages() == damaged
   })
 }
@@ -107,10 +115,14 @@ test "a damaged draw isn't shown, edited or replaced" with scenarios {
 test "a draw that has lost a whole page is reported, though its checksums match" with scenarios {
   with_draw(() => {
     expect run_session_of(growing_session()).exit_code == 0
-    damaged = stored_pages()[..3 * page_file.page_size]
+    (file, problem) = each(
+      (stored_pages(), "its pages aren't those of one commit"),
+      (unsealed_file("cup"), "a score can't be read"),
+    )
+    damaged = file[..3 * page_file.page_size]
     write_file("cup/pages", damaged)
     expect run_command("cup {each("show", "withdraw Gus")}")
-      == failed(3, "the draw is damaged: a score can't be read")
+      == failed(3, "the draw is damaged: {problem}")
     expect stored_pages() == damaged
   })
 }

@@ -3,6 +3,7 @@
 import crc
 import io
 import ./pages { Page, blank_page, page_capacity }
+import ./seal
 
 pub const page_size = page_capacity + 4
 
@@ -77,6 +78,10 @@ pub fn read_pages(file: io.File) -> List<Page> {
     }
 
     all_pages.push(read_page(file, number))
+  }
+
+  if not seal.is_intact(all_pages) {
+    fail Damaged { problem: "its pages aren't those of one commit" }
   }
 
   all_pages

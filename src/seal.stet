@@ -1,11 +1,30 @@
-// Each commit puts a seal at the end of page 0. It has a random stamp, so no two commits leave the
-// same page there, even if they make the same entries. That's how a journal knows its own file.
+// Each commit puts a seal at the end of page 0. Earlier builds left zeros there. A seal has:
+// - the byte 1
+// - a random stamp, so that no two commits leave the same page 0, even if they make the same
+//   entries. That's how a journal knows its own file.
+// - a digest of all the other pages, so that they can't be mixed with another commit's
+import crc
 import ./pages { Page, page_capacity }
 
 const stamp_size = 16
+const digest_at = page_capacity - 8
+const stamp_at = digest_at - stamp_size
 
 // Whoever fills the pages has to leave page 0 free from here on.
-pub const seal_at = page_capacity - stamp_size
+pub const seal_at = stamp_at - 1
+
+pub fn has_seal(header: Page) -> Bool { header[seal_at] == 1 }
+
+fn digest(pages: [Page]) -> u64 {
+  var sum = u64(0)
+  for page in pages { sum = crc.crc64(sum, page) }
+  sum
+}
+
+// Whether the pages match their seal, if they have one.
+pub fn is_intact(pages: [Page]) -> Bool {
+  pages.is_empty() or not has_seal(pages[0]) or pages[0].load_le64(digest_at) == digest(pages[1..])
+}
 
 // Returns page 0 with a new seal.
 pub fn sealed_header(pages: [Page]) -> Page {
@@ -13,7 +32,9 @@ pub fn sealed_header(pages: [Page]) -> Page {
   claim result[..seal_at] == pages[0][..seal_at]
 
   var header = copy pages[0]
-  header[seal_at..].copy_from(Random.bytes(stamp_size))
+  header[seal_at] = 1
+  header[stamp_at..digest_at].copy_from(Random.bytes(stamp_size))
+  header.store_le64(digest_at, digest(pages[1..]))
   header
 }
 

@@ -171,9 +171,9 @@ test "a page that the disk can't read isn't taken for another copy's" {
 
 test "a journal of the first version, which was just an Undo, is still recovered" {
   first_commit()
+  header = read_committed("draw")[0]
   leave_interrupted_commit()
-  var saved =
-    bytes.encode(Undo { page_count: 3, originals: Map.of_pairs([(0, [1; page_capacity])]) })
+  var saved = bytes.encode(Undo { page_count: 3, originals: Map.of_pairs([(0, header)]) })
   saved.put_le32(crc.crc32c(0, saved))
   io.save("draw/journal", saved)
   expect refilled(read_committed("draw")) == filled([1, 2, 3])
@@ -266,7 +266,7 @@ test "a commit leaves alone a file that has been cut short or damaged since it w
   }
 
   io.save("draw/pages", damaged)
-  if damaged.size < 3 * page_size and damaged.size % page_size == 0 {
+  if damaged.is_empty() {
     expect store.commit() fails Replaced {}
   } else {
     expect store.commit() fails Damaged { .. }

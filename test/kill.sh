@@ -41,7 +41,7 @@ for round in $(seq 10 49); do
   head -n $((stored * 6)) script | "$PROGRAM" expected session > /dev/null
 
   # The two differ just in the seal at the end of page 0, and so in that page's checksum.
-  cmp -n 4076 cup/pages expected/pages
+  cmp -n 4067 cup/pages expected/pages
   cmp -i 4096 cup/pages expected/pages
   [ ! -e cup/journal ]
 done
