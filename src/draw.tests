@@ -106,6 +106,34 @@ test "half of another copy doesn't pass as a sound draw" {
   expect_damaged("cup", mixed_pages)
 }
 
+// The last build before seals wrote these. In the pages, Di beat Cy 7-6 7-6. Bo then withdrew, and
+// the journal is from a `reinstate Bo` that was killed, and would have left those pages again.
+const older_pages: [u8] = embed "older/pages"
+const older_journal: [u8] = embed "older/journal"
+
+fn copy_older_draw(folder: Path, has_journal: Bool = false) {
+  io.make_folders(folder)
+  io.save("{folder}/pages", older_pages)
+  if has_journal { io.save("{folder}/journal", older_journal) }
+}
+
+test "an older draw recovers and can be edited, and then its journal no longer applies" {
+  copy_older_draw("cup", has_journal: true)
+  expect describe_committed("cup").contains("against Bo (withdrawn)\n  Di beat Cy 7-6 7-6\n")
+  commit_edit("cup", (edit draw) => draw.reinstate("Bo"))
+  expect describe_committed("cup").contains("Ann v Bo\n  Di beat Cy 7-6 7-6\n")
+
+  io.save("cup/journal", older_journal)
+  expect_damaged("cup", foreign_journal)
+}
+
+test "half of an older backup doesn't pass as a sound draw" {
+  create_four("cup")
+  enter("cup", "Ann", "Bo", "6-0 6-0")
+  io.open_to_write("cup/pages").write_at(0, older_pages[..2 * page_file.page_size])
+  expect_damaged("cup", mixed_pages)
+}
+
 table Twin | path: Path {
   cup      | "cup"
   other    | "other"
@@ -135,13 +163,22 @@ type Steps = List<Step> where it.size <= 8
 data Version { file: List<u8>, shown: Text }
 
 fn version_in(folder: Path) -> Version {
-  Version { file: io.read("{folder}/pages"), shown: describe_committed(folder) }
+  shown = describe_committed(folder)  // This comes first, since it may recover the file.
+  Version { file: io.read("{folder}/pages"), shown }
 }
 
-// Makes both twins from one list, and takes the steps. Returns a version for each commit, and the
-// position of the one that "cup" ends with.
+// Starts the twins as new draws or older ones, and takes the steps. Returns a version for each
+// commit, and the position of the one that "cup" ends with.
 fn make_history(steps: Steps) -> (List<Version>, Int) {
-  for twin in Twin.all { create_four(twin.path) }
+  are_older = each(false, true)
+  for twin in Twin.all {
+    if are_older {
+      copy_older_draw(twin.path, has_journal: twin is :cup)
+    } else {
+      create_four(twin.path)
+    }
+  }
+
   var versions = Twin.all.map(twin => version_in(twin.path)), latest = [0, 1]
   for step in steps {
     match step {

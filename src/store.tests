@@ -179,6 +179,20 @@ test "a journal of the first version, which was just an Undo, is still recovered
   expect refilled(read_committed("draw")) == filled([1, 2, 3])
 }
 
+test "a journal of the first version isn't applied to pages that were committed with a seal" {
+  first_commit()
+  var saved =
+    bytes.encode(Undo { page_count: 3, originals: Map.of_pairs([(1, [7; page_capacity])]) })
+  saved.put_le32(crc.crc32c(0, saved))
+  io.save("draw/journal", saved)
+  before = copy Fs.files
+  expect read_committed("draw") fails Damaged {
+    problem: "the journal belongs to another copy of the draw",
+  }
+
+  expect Fs.files == before
+}
+
 test "a damaged journal is reported, and kept" {
   first_commit()
   leave_interrupted_commit()
