@@ -68,4 +68,6 @@ None.
 - So is one whose folder's name, as given on the command line, no longer leads to the folder that
   was opened, even if it leads to an identical copy or to nothing. Neither folder changes. A folder
   that was moved away and back, or that the name reaches by a link, commits as usual.
+- A page file that has lost whole pages, or has gained some, is reported as a mix is: `its pages
+  aren't those of one commit`.
 - `new` never replaces a draw.

@@ -7,12 +7,12 @@ fn sample() -> Undo {
 const committed: List<Page> = List.filled(5, [1; page_capacity])
 
 test "a journal reads back, and is little more than its pages" {
-  expect decode(encode(sample(), committed))?.undo == sample()
-  expect encode(sample(), committed).size < page_capacity + 64
+  expect decode(encode(sample(), :sealed, committed))?.undo == sample()
+  expect encode(sample(), :sealed, committed).size < page_capacity + 64
 }
 
 test "a journal that's changed or cut short is refused" (position: u16, bit: u8) {
-  var journal = encode(sample(), committed)
+  var journal = encode(sample(), :sealed, committed)
   at = Int(position) % journal.size
   expect decode(journal[..at]) is none
   journal[at] ^= u8(1) << (bit % 8)
@@ -20,5 +20,5 @@ test "a journal that's changed or cut short is refused" (position: u16, bit: u8)
 }
 
 test "a journal can't restore a page that the file didn't have" {
-  expect decode(encode(Undo { ..sample(), page_count: 3 }, committed)) is none
+  expect decode(encode(Undo { ..sample(), page_count: 3 }, :sealed, committed)) is none
 }

@@ -47,7 +47,7 @@ fn unsealed_file(folder: Str) -> List<u8> {
   contents[0][seal.seal_at..].fill(0)
   for number, page in contents {
     file.extend(page)
-    file.put_le32(page_file.checksum(number, page))
+    file.put_le32(page_file.checksum(number, page, :unsealed))
   }
 
   file
@@ -463,6 +463,24 @@ test "whatever fails, even in recovery, a session is stored whole or not at all"
   ]))
 }
 
+test "whatever fails, an older draw's first commit is stored whole or not at all" with scenarios {
+  with_draw(() => {
+    write_file("cup/pages", unsealed_file("cup"))
+    check_all_or_nothing("cup session", input: growing_session(), reads: ["cup show"])
+  })
+}
+
+test "a seal is never an edit to commit, or a page to restore" with scenarios {
+  with_draw(() => {
+    if each(false, true) { write_file("cup/pages", unsealed_file("cup")) }
+    before = stored_pages()
+    trial = "withdraw Bo\nrollback\nstatus\ncommit\n"
+    ending = "restored page 1\nno savepoints\nnothing to commit\ncommitted\n"
+    expect run_session_of(trial).stdout.ends_with(ending) and stored_pages() == before
+    expect run_session_of("withdraw Di\ncommit\n{trial}").stdout.ends_with(ending)
+  })
+}
+
 test "whatever fails, a session keeps each commit that it reported" with scenarios {
   with_draw(() => {
     ended =
@@ -542,7 +560,7 @@ test "a command can run while another is recovering" (first: Concurrent, second:
       originals: Map.of_pairs([(0, before[0]), (1, before[1])]),
     }
 
-    write_file("cup/journal", journal.encode(undo, contents_of("cup")))
+    write_file("cup/journal", journal.encode(undo, :sealed, contents_of("cup")))
 
     check_concurrent(first.arguments, second.arguments, reads: ["cup show"], busy: ["is busy"])
   })

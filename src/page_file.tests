@@ -4,8 +4,8 @@ with Fs, Disk, FileInfo, FileControl = FakeDisk.new()
 
 fn two_pages() -> io.File {
   file = io.open_to_write("pages")
-  write_page(file, 1, [7; page_capacity])
-  write_page(file, 0, blank_page)
+  write_page(file, 1, [7; page_capacity], :unsealed)
+  write_page(file, 0, blank_page, :unsealed)
   file
 }
 

@@ -10,17 +10,18 @@ import io
 import ./journal { Journal }
 import ./page_file { Damaged, page_size, read_page, read_pages, write_page }
 import ./pages { Page, Pages, Undo, undoes }
-import ./seal { same_contents, sealed_header }
+import ./seal { Format, format_of, same_contents, sealed_header }
 
 // This is long enough for a queue of single commands, but not for a referee's open session.
 const editor_wait = 5s
 
 // The folder is held open, so that a commit can't land in another that has since taken its name.
 // `path` is the name that it was opened by. `stored` is the pages as they were last read from the
-// file, or committed to it.
+// file, or committed to it, and `format` is theirs.
 pub type Store {
   pub pages: Pages,
   pub readonly stored: ProofOnly<List<Page>>,
+  format: Format,
   path: Path,
   folder: io.Folder,
   editor_lock: io.Lock,
@@ -96,9 +97,12 @@ fn lock_to_write(folder: io.Folder) -> io.File {
 }
 
 fn recover(folder: io.Folder, file: io.File) {
-  claim before restore(_, undo) {
+  claim before restore(_, undo, format) {
     any io.Folder.read(_, name, _) returned saved {
-      name == "journal" and journal.decode(saved)?.undo == undo
+      name == "journal"
+        and journal.decode(saved) is some(found)
+        and found.undo == undo
+        and found.format == format
     }
   }
 
@@ -121,7 +125,7 @@ fn recover(folder: io.Folder, file: io.File) {
     fail Damaged { problem: "the journal belongs to another copy of the draw" }
   }
 
-  restore(file, found.undo)
+  restore(file, found.undo, found.format)
   folder.remove("journal")
 }
 
@@ -132,8 +136,8 @@ fn is_another_copy(file: io.File, found: Journal) -> Bool {
   count = if found.undo.page_count > 0 { found.undo.page_count } else { file.size() / page_size }
   for number in 0..count {
     // The crash may have torn it, or left it unreadable until it's written again.
-    page = read_page(file, number) catch _ { continue }
-    if not found.knows(number, page) { return true }
+    (page, format) = read_page(file, number) catch _ { continue }
+    if not found.knows(number, page, format) { return true }
   }
 
   false
@@ -141,8 +145,11 @@ fn is_another_copy(file: io.File, found: Journal) -> Bool {
 
 spec fn is_written(number: Size) -> Bool { write_page(number: number) returned _ }
 
-fn restore(file: io.File, undo: Undo) {
-  claim before write_page(_, number, page) { undo.originals.get(number) == page }
+fn restore(file: io.File, undo: Undo, format: Format) {
+  claim before write_page(_, number, page, used) {
+    undo.originals.get(number) == page and used == format
+  }
+
   claim before write_page(_, _, _) { io.File.sync never called }
   claim before io.File.resize(_, size) {
     size == undo.page_count * page_size and io.File.sync never called
@@ -160,7 +167,7 @@ fn restore(file: io.File, undo: Undo) {
     fail Damaged { problem: "the journal is for more pages than there are" }
   }
 
-  for number, page in undo.originals { write_page(file, number, page) }
+  for number, page in undo.originals { write_page(file, number, page, format) }
   file.resize(undo.page_count * page_size)
   file.sync()
 }
@@ -181,7 +188,8 @@ pub fn Store.open(path: Path) -> Store {
   editor_lock = folder.lock(editor_wait) catch io.Error { reason: :busy, .. } { fail Busy {} }
 
   pages = Pages(load(folder))
-  Store { stored: proof_only(pages.current), pages, path, folder, editor_lock }
+  format = format_of(pages.current)
+  Store { stored: proof_only(pages.current), pages, format, path, folder, editor_lock }
 }
 
 // Whether this file has been read since the latest lock, and had just these pages.
@@ -248,10 +256,11 @@ pub fn Store.commit(edit self) {
   }
 
   if @pages.has_edits() {
-    @pages.write(0, sealed_header(@pages.current))
+    seal.renew(edit @pages, @format)
     undo = @pages.prepare_commit()
     if not leads_to(@path, @folder) { fail Replaced {} }
     write_changes(@folder, undo, @pages.current)
+    @format = :sealed
   }
 
   @pages.finish_commit()
@@ -265,12 +274,16 @@ spec fn is_due(undo: Undo, number: Size) -> Bool {
 
 fn write_changes(folder: io.Folder, undo: Undo, current: [Page]) {
   // A page is only overwritten once a saved journal can put it back, or cut it off.
-  claim before write_page(_, number, page) {
+  claim before write_page(_, number, page, used) {
     (any io.Folder.save(_, name, saved, _, durable) returned _ {
-      name == "journal" and durable and saved == journal.encode(undo, current)
+      name == "journal"
+        and durable
+        and last read_pages returned found
+        and saved == journal.encode(undo, format_of(found), current)
     })
       and is_due(undo, number)
       and page == current[number]
+      and used is :sealed
   }
 
   // Readers are kept out from before the journal appears until it's gone.
@@ -298,16 +311,17 @@ fn write_changes(folder: io.Folder, undo: Undo, current: [Page]) {
   }
 
   file = lock_to_write(folder)
-  if not undo.leads_back(current, read_pages(file)) { fail Replaced {} }
-  folder.save("journal", journal.encode(undo, current))
-  for number, _ in undo.originals { write_page(file, number, current[number]) }
+  found = read_pages(file)
+  if not undo.leads_back(current, found) { fail Replaced {} }
+  folder.save("journal", journal.encode(undo, format_of(found), current))
+  for number, _ in undo.originals { write_page(file, number, current[number], :sealed) }
 
   for number in undo.page_count..current.size {
     invariant every other in 0..number {
       if is_due(undo, other) { is_written(other) }
     }
 
-    write_page(file, number, current[number])
+    write_page(file, number, current[number], :sealed)
   }
 
   file.sync()

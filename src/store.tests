@@ -29,6 +29,14 @@ fn first_commit() {
   store.commit()
 }
 
+// Writes a page file as the builds from before seals did.
+fn write_unsealed(fills: [u8]) {
+  create("draw")
+  file = io.open_to_write("draw/pages")
+  for number, page in filled(fills) { write_page(file, number, page, :unsealed) }
+  file.sync()
+}
+
 // Turns the pages 1 2 3 into 4 2 5 6, with savepoints on the way.
 fn second_commit() {
   var store = Store.open("draw")
@@ -52,7 +60,7 @@ fn second_commit_succeeds() -> Bool {
 fn save_journal(fills: [u8]) -> Page {
   undo = Undo { page_count: 3, originals: Map.of_pairs([(0, read_committed("draw")[0])]) }
   after = sealed(filled(fills))
-  io.save("draw/journal", journal.encode(undo, after))
+  io.save("draw/journal", journal.encode(undo, :sealed, after))
   after[0]
 }
 
@@ -60,7 +68,7 @@ fn save_journal(fills: [u8]) -> Page {
 fn leave_interrupted_commit() {
   header = save_journal([4, 2, 3, 6])
   file = io.open_to_write("draw/pages")
-  write_page(file, 0, header)
+  write_page(file, 0, header, :sealed)
   file.add("half a page")
 }
 
@@ -98,7 +106,7 @@ test "a reader doesn't see an open transaction, and a second editor is kept out"
 
 test "a crash at any step of a commit, and again of its recovery, leaves one whole version" {
   set_time_limit(120s)
-  first_commit()
+  if each(true, false) { first_commit() } else { write_unsealed([1, 2, 3]) }
   Disk.garbles_torn_writes = true
 
   steps = each(0..=16)
@@ -135,7 +143,7 @@ test "a power cut can't take back a commit that a reader has seen" {
   header = save_journal([4, 2, 3])
   folder = io.Folder.open_to_edit("draw")
   file = lock_to_write(folder)
-  write_page(file, 0, header)
+  write_page(file, 0, header, :sealed)
   file.sync()
   folder.remove("journal", durable: false)
 
@@ -155,7 +163,7 @@ test "a power cut can't take back a commit that a reader has seen" {
 test "recovery cuts off an added page that shows what the disk held earlier" {
   first_commit()
   leave_interrupted_commit()
-  write_page(io.open_to_write("draw/pages"), 3, [7; page_capacity])
+  write_page(io.open_to_write("draw/pages"), 3, [7; page_capacity], :sealed)
   expect refilled(read_committed("draw")) == filled([1, 2, 3])
 }
 
@@ -170,10 +178,10 @@ test "a page that the disk can't read isn't taken for another copy's" {
 }
 
 test "a journal of the first version, which was just an Undo, is still recovered" {
-  first_commit()
-  header = read_committed("draw")[0]
-  leave_interrupted_commit()
-  var saved = bytes.encode(Undo { page_count: 3, originals: Map.of_pairs([(0, header)]) })
+  write_unsealed([4, 2, 3])
+  io.open_to_write("draw/pages").add("half a page")
+  var saved =
+    bytes.encode(Undo { page_count: 3, originals: Map.of_pairs([(0, [1; page_capacity])]) })
   saved.put_le32(crc.crc32c(0, saved))
   io.save("draw/journal", saved)
   expect refilled(read_committed("draw")) == filled([1, 2, 3])
