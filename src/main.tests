@@ -435,6 +435,26 @@ test "at a terminal, a session goes on after a refusal, and others see only its 
   })
 }
 
+const rollback_warning = "draw: a rollback was refused: check with show, then commit again"
+
+// Pastes the lines into a session at a terminal, and quits. Returns all that the terminal showed.
+fn paste(lines: Str, exit_code: Int) -> Text {
+  referee = start_command("cup session", has_terminal: true)
+  referee.type_text("{lines}quit\n")
+  expect referee.wait_for_exit(1m) == exit_code
+  referee.terminal_output()
+}
+
+test "a pasted trial isn't committed after its rollback was refused" with scenarios {
+  with_draw(() => {
+    before = stored_pages()
+    shown =
+      paste("savepoint injury\nwithdraw Cy\nrollback to Injury\ncommit\nstatus\n", exit_code: 1)
+    expect shown.contains(rollback_warning) and shown.contains("savepoints: injury")
+    expect stored_pages() == before
+  })
+}
+
 test "a session doesn't commit into a backup that was restored meanwhile" with scenarios {
   with_draw(() => {
     backup = stored_pages()
