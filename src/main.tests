@@ -455,6 +455,70 @@ test "a pasted trial isn't committed after its rollback was refused" with scenar
   })
 }
 
+table BadRollback | line: Str {
+  unknown_mark    | "rollback to Mark"
+  missing_word    | "rollback mark"
+  open_quote      | "  rollback to Cy's"
+  quoted          | `"rollback" to`
+}
+
+// None of these is a commit, or has `rollback` as its first word. All but the last are refused.
+table Aside        | line: Str {
+  misspelt         | "Rollback to mark"
+  joined           | "rollbackto mark"
+  edit_of_nobody   | "withdraw rollback"
+  release          | "release Mark"
+  commit_with_more | "commit now"
+  status           | "status"
+}
+
+type Pasted = change | savepoint | rollback | rollback_to | commit | bad(BadRollback) | aside(Aside)
+type Paste = List<Pasted> where it.size <= 20
+
+test "at a terminal, a commit is held back once after a refused rollback, and at no other time" (
+  steps: Paste,
+) with scenarios {
+  // Each change gives Ann a new name, so her name tells which of them are in effect.
+  var lines = "", now = "Ann", stored = "Ann", marked: Text? = none
+  var is_in_doubt = false, warnings = 0
+  for at, step in steps + [:commit] {
+    match step {
+      :change => {
+        lines.add("rename {now} Ann{at}\n")
+        now = "Ann{at}"
+      }
+      :savepoint => {
+        lines.add("savepoint mark\n")
+        marked = now
+      }
+      :rollback => {
+        lines.add("rollback\n")
+        (now, marked, is_in_doubt) = (stored, none, false)
+      }
+      :rollback_to => {
+        lines.add("rollback to mark\n")
+        (now, is_in_doubt) = (marked else now, marked is none)
+      }
+      :commit => {
+        lines.add("commit\n")
+        if is_in_doubt { warnings += 1 } else { (stored, marked) = (now, none) }
+        is_in_doubt = false
+      }
+      :bad(rollback) => {
+        lines.add("{rollback.line}\n")
+        is_in_doubt = true
+      }
+      :aside(other) => lines.add("{other.line}\n")
+    }
+  }
+
+  with_draw(() => {
+    shown = paste(lines, exit_code: if now == stored { 0 } else { 1 })
+    expect shown.count(rollback_warning) == warnings
+    expect run_command("cup show").stdout.contains("  {stored} has a bye\n")
+  })
+}
+
 test "a session doesn't commit into a backup that was restored meanwhile" with scenarios {
   with_draw(() => {
     backup = stored_pages()
