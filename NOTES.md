@@ -61,6 +61,8 @@ None.
 - A savepoint's name is matched exactly. It may be used again, and then means the newest such mark.
 - A piped session stops at the first line that's refused, and keeps only its earlier commits. At a
   terminal, the session goes on.
+- After a refused rollback, the next `commit` is refused even if there's nothing to commit. A line
+  such as `commit now` isn't a commit, and doesn't use up that refusal.
 - One editor has the draw at a time, and a session counts until it ends. Another waits five seconds
   and then gives up. `show` works meanwhile, and prints the last commit.
 - If the page file is replaced or damaged while a session is open, a commit that has edits is

@@ -35,6 +35,12 @@ To try a change first, open a session. Type its commands (`help` lists them), or
 
 That stores Ann's win, and not the withdrawal. Nothing in a session is stored until `commit`.
 
+A piped session stops at the first line that's refused. At a terminal it goes on, even through lines
+that you pasted. So once a line whose first word is `rollback` is refused, the next `commit` is
+refused with `a rollback was refused: check with show, then commit again`. The edits and marks stay,
+and a second `commit` works. A rollback that succeeds meanwhile lifts the refusal. Other refused
+lines don't cause it, not even a misspelt `rolback` or `Rollback`.
+
 In a session, names and savepoints are quoted as in a shell. A score is the rest of the line after
 the loser's name, such as `6-4 2-0 ret'd`, without the spaces and tabs at its ends. It's stored as
 typed, except that each run of spaces and tabs becomes one space. But if it begins and ends with the

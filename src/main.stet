@@ -5,7 +5,7 @@ import system
 import ./draw { Draw, NoDraw, Refused }
 import ./page_file { Damaged }
 import ./roster { InvalidRoster }
-import ./session
+import ./session { Session }
 import ./store { Busy, Replaced, Store }
 
 // Only the store changes files, and it isn't used again after a commit has failed.
@@ -54,15 +54,15 @@ fn edit_once(folder: Path, change: fn(edit Draw) -> Text fails Refused) {
 // that it meant to undo, so it's stopped.
 fn run_session(folder: Path) {
   // An answer is printed only once its command is done, so "committed" follows the commit.
-  claim before print(text) { last session.run_line returned :say(said) and said == text }
+  claim before print(text) { last Session.answer returned :say(said) and said == text }
 
-  var opened = Draw.open(folder), input = io.stdin(), line_number = 0
+  var opened = Session.open(folder), input = io.stdin(), line_number = 0
   is_interactive = Terminal.is_terminal(:input)
   loop {
     if is_interactive { io.write_stdout("draw> ") }
     line = input.read_line() else break
     line_number += 1
-    reply = session.run_line(edit opened, line) catch Refused(refused) {
+    reply = opened.answer(line) catch Refused(refused) {
       if not is_interactive {
         fail Refused { reason: "line {line_number}: {refused.reason}" }
       }
@@ -78,7 +78,7 @@ fn run_session(folder: Path) {
     }
   }
 
-  if opened.store.pages.has_edits() {
+  if opened.draw.store.pages.has_edits() {
     fail Refused { reason: "the session ended without a commit, so its last edits were dropped" }
   }
 }

@@ -27,7 +27,47 @@ const help = """
 
 pub type Reply = say(Text) | nothing | quit
 
-pub fn run_line(edit draw: Draw, line: [u8]) -> Reply {
+// `is_in_doubt` says that a rollback was refused, so the edits may include some that were meant to
+// be undone.
+pub type Session { pub readonly draw: Draw, is_in_doubt: Bool = false }
+
+pub fn Session.open(folder: Path) -> Session { Session { draw: Draw.open(folder) } }
+
+// This counts a line whose other words can't be read.
+fn is_rollback(line: [u8]) -> Bool { words.first(line.utf8_lossy()) == "rollback" }
+
+fn is_commit(line: [u8]) -> Bool {
+  line.utf8() is some(text) and words.split(text) is some(["commit"])
+}
+
+// Lines that were pasted at a terminal run before anyone has read the answers. So after a rollback
+// is refused, the next commit is too.
+pub fn Session.answer(edit self, line: [u8]) -> Reply {
+  claim before Store.commit(_) { not old @is_in_doubt }
+  claim if succeeds or fails Refused(_) {
+    @is_in_doubt == if is_rollback(line) { fails } else { old @is_in_doubt and not is_commit(line) }
+  }
+
+  claim if old @is_in_doubt and is_commit(line) { fails Refused(_) and identical(@draw, old @draw) }
+
+  claim if succeeds { last run_line returned reply and reply == result }
+
+  if @is_in_doubt and is_commit(line) {
+    @is_in_doubt = false
+    fail Refused { reason: "a rollback was refused: check with show, then commit again" }
+  }
+
+  reply = run_line(edit @draw, line) catch Refused(refused) {
+    if is_rollback(line) { @is_in_doubt = true }
+    fail refused
+  }
+
+  if @is_in_doubt and is_rollback(line) { @is_in_doubt = false }
+  reply
+}
+
+fn run_line(edit draw: Draw, line: [u8]) -> Reply {
+  claim before Store.commit(_) { is_commit(line) }
   claim if fails Refused(_) {
     draw.store.pages.current == old draw.store.pages.current
       and same_marks(draw.store.pages, old draw.store.pages)

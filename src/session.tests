@@ -406,6 +406,20 @@ test "taking back what a refusal lists, in that order, clears the way" (seed: u6
   expect run_line(edit draw, "show") == :say(draws.describe_committed("cup"))
 }
 
+test "a rollback that isn't UTF-8 holds back one commit too" {
+  draws.create("cup", roster.parse("Ann\nBo"))
+  var opened = Session.open("cup")
+  expect opened.answer(concat(["rollback to ", [0xff]])) fails Refused {
+    reason: "the line isn't UTF-8",
+  }
+
+  expect opened.answer(" 'commit' ") fails Refused {
+    reason: "a rollback was refused: check with show, then commit again",
+  }
+
+  expect opened.answer("commit") == :say("committed")
+}
+
 // These are the characters that mean something to a shell, and a few that don't.
 table Symbol   | text: Str {
   digit        | "6"

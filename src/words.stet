@@ -19,6 +19,12 @@ pub fn split(line: Str) -> List<Text>? {
   words
 }
 
+// Returns the first word, even if a quote is left open in a later one.
+pub fn first(line: Str) -> Text? {
+  some([word]) = shlex.split(line[..end_of_word(line, 0)]) else return none
+  word
+}
+
 // `dollar` is between $' and ', where a backslash escapes as it does between double quotes.
 type Quoting = bare | single | double | dollar
 
