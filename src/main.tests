@@ -399,6 +399,52 @@ test "a name that could be several players is refused, unless it's one's own" wi
   })
 }
 
+test "a name that has unseen characters can be typed as it looks" with scenarios {
+  with_machine(() => {
+    expect run_command(
+      "cup new",
+      input: "Kasat\u{ad}kina\nBo\u{200b}\n\u{200b}\nO\u{2bc}Neil\nDi\n",
+    ) == printed("made a draw of 4 lines")
+    expect run_command("cup result kasatkina Bo 6-4 6-3")
+      == printed("Kasat\u{ad}kina beat Bo\u{200b} 6-4 6-3\nKasat\u{ad}kina is in the final")
+    expect run_session_of(
+      "rename Bo Bo\nwithdraw \"O'Neil\"\ncommit\nrename Di \"\u{200b} \u{ad}\"\n"
+    )
+      == stopped(
+        """
+          Bo\u{200b} is now Bo
+          Di has a walkover against O\u{2bc}Neil (withdrawn)
+          Di is in the final
+          committed
+          """,
+        "line 4: the new name is empty",
+      )
+  })
+}
+
+test "names that differ just in unseen characters are told apart, and never guessed"
+    with scenarios {
+  with_machine(() => {
+    expect run_command("cup new", input: "Ann\u{200b}\nA\u{ad}nn\nCy \u{2060}\nbye\u{200b}\n")
+      == printed("made a draw of 4 lines")
+    expect run_session_of("rename cy Cy\nshow\nresult A\u{ad}nn Ann\u{200b}\nwithdraw Ann\n")
+      == stopped(
+        """
+          Cy \u{2060} is now Cy
+          semifinals:
+            Ann\u{200b} v A\u{ad}nn
+            Cy has a bye
+          final:
+            ? v Cy
+          champion: ?
+          A\u{ad}nn beat Ann\u{200b}
+          A\u{ad}nn is in the final
+          """,
+        "line 4: that could be several players: Ann\u{200b}, A\u{ad}nn",
+      )
+  })
+}
+
 test "a line that isn't text is refused" with scenarios {
   with_draw(() => {
     expect run_command("cup session", input: [0xff, '\n'])
