@@ -29,6 +29,38 @@ test "whatever pads the lines of a list, it gives the same draw" (gaps: [List<Pa
   expect parse(list).names == ["Ann Lee", "", "Zoé", "Cy"]
 }
 
+table Unseen       | char: Char {
+  soft_hyphen      | '\u{ad}'
+  zero_width_space | '\u{200b}'
+  non_joiner       | '\u{200c}'
+  joiner           | '\u{200d}'
+  word_joiner      | '\u{2060}'
+  byte_order_mark  | '\u{feff}'
+}
+
+// Each is an unseen character, and where it goes.
+type Specks = List<(Unseen, u8)>
+
+fn speckled(text: Str, specks: Specks) -> Text {
+  var chars = text.char_list()
+  for (unseen, choice) in specks { chars.insert(Int(choice) % (chars.size + 1), unseen.char) }
+  chars.map(char => "{char}").join("")
+}
+
+test "wherever unseen characters are, lines and typed names mean what they look like" (
+  listed: Specks,
+  typed: Specks,
+) {
+  lines = [" Zoe\u{301}  O\u{2bc}Neil ", "", " ", " Bye ", "Cy", "byes"]
+  roster = parse(lines.map(line => speckled(line, listed)).join("\n"))
+  expect roster.line_count == 4 and roster.names[1] == ""
+  expect roster.names[2] == speckled("Cy", listed).replace("\u{feff}", "")
+  expect roster.find(speckled("zoé o'neil", typed)) == 0
+  expect roster.find(speckled(" CY ", typed)) == 2
+  expect roster.find(speckled("byes", typed)) == 3
+  for name in ["", "bye", "C y", "ZoéO'Neil"] { expect roster.find(speckled(name, typed)) is none }
+}
+
 test "a list that can't be a draw is refused" {
   expect parse(each("", "Ann")) fails InvalidRoster { problem: "a draw needs at least two players" }
   expect parse("Ann\nBo\nCy") fails InvalidRoster {
@@ -40,9 +72,9 @@ test "a list that can't be a draw is refused" {
   }
 
   expect parse("Ann\nANN") fails InvalidRoster { problem: "ANN is in the draw twice" }
-  expect parse(each("Ann\nB\u{0}o", "Ann\n\u{1b}[2JBo")) fails InvalidRoster {
-    problem: "line 2 has a control character",
-  }
+  expect parse(
+    each("Ann\nB\u{0}o", "Ann\n\u{1b}[2JBo", "Ann\n\u{200e}", "Ann\nbye\u{200f}")
+  ) fails InvalidRoster { problem: "line 2 has a control character" }
 }
 
 test "a roster that fills several pages reads back" {
@@ -66,10 +98,12 @@ const spellings: List<Text> = [
   "Flo Ray",
   "Flo  Ray",
   "P0",
+  "P\u{ad}0",
+  "O\u{2bc}Hara \u{200b}",
 ]
 
 type Line = Int where 0 <= it <= 3
-type Spelling = Int where 0 <= it <= 8
+type Spelling = Int where 0 <= it <= 10
 
 test "after any renames, names are found as if the list had given them" (
   renames: List<(Line, Spelling)>,
