@@ -34,8 +34,8 @@ None.
 
 ## Other rules
 - Two players can't share a name, whatever its case and however its accents were typed, though they
-  may differ just in their kinds of apostrophe, hyphen or space. Nobody can be named "bye". A name,
-  a score or a savepoint can't have a control character.
+  may differ just in their kinds of apostrophe, hyphen or space, or in unseen characters. Nobody can
+  be named "bye". A name, a score or a savepoint can't have a control character.
 - So `rename` refuses another player's name, and "bye", with exit 1. Two players swap names by way
   of a third name. A name that a rename has replaced is free for anyone.
 - `rename` refuses a wrong player first, then a new name that's empty, has a control character, is
@@ -45,6 +45,8 @@ None.
   bye can't meet a bye. The program never reorders the list, or adds byes to it.
 - A new name is read the same way, so a tab or a line break around it doesn't count. One inside it
   is a control character.
+- A player whom an older draw has as blank or "bye", but for unseen characters, is also found by
+  `''` or `bye`. Renaming them to the name that they have is refused, as it is for anyone else.
 - A score is optional free text, and isn't checked against the rules of tennis. The single
   `result` and `correct` commands join its words with one space, and keep any quotes and spaces in
   them.

@@ -14,13 +14,15 @@ them, and a line that says `bye` is empty. Outside a session, each edit commits 
     draw cup show
 
 A name matches whatever its case, and however its accents were typed. If that finds nobody, it's
-compared again with these counted as the same:
-- `'`, `‘` and `’`
+compared again without its *unseen* characters, which are U+00AD, U+200B to U+200D, U+2060 and
+U+FEFF. Spaces at its ends are then ignored, and these count as the same:
+- `'`, `‘`, `’` and U+02BC
 - `-`, and the hyphens and dash U+2010, U+2011 and U+2013
 - one space, and any run of Unicode white space
 
 If that finds several players, the edit is refused and lists them. Names are always stored and
-printed as the list had them, or as `rename` last gave them.
+printed as the list had them, or as `rename` last gave them. But a line or a new name that's blank or
+`bye`, apart from unseen characters and the spaces around it, counts as blank or `bye`.
 
 To try a change first, open a session. Type its commands (`help` lists them), or pipe them in:
 

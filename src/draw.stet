@@ -272,7 +272,7 @@ pub fn Draw.reinstate(edit self, name: Str) -> Text {
 pub fn Draw.rename(edit self, player_name: Str, typed: Str) -> Text {
   spec before = old @store.pages.current
   spec names = old @roster.names
-  spec wanted = rosters.without_padding(typed)
+  spec wanted = rosters.read_line(typed)
   claim same_marks(@store.pages, old @store.pages)
   claim if fails {
     @store.pages.current == before and identical(@roster, old @roster)
@@ -305,7 +305,7 @@ pub fn Draw.rename(edit self, player_name: Str, typed: Str) -> Text {
   claim every line, name in @roster.names { name.is_empty() == names[line].is_empty() }
 
   player = @player(player_name)
-  (former, name) = (@roster.names[player], rosters.without_padding(typed))
+  (former, name) = (@roster.names[player], rosters.read_line(typed))
   if name == former { return "nothing to rename" }
   if name.is_empty() { fail Refused { reason: "the new name is empty" } }
   if not rosters.is_printable(name) {

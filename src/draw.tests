@@ -250,7 +250,7 @@ test "a file that's pieced together from commits opens only if all of it is one 
 }
 
 // In each of these, the first four count as the same, and the last only looks like them.
-const apostrophes: List<Text> = ["'", "\u{2018}", "\u{2019}", "\u{2019}", "\u{2bc}"]
+const apostrophes: List<Text> = ["'", "\u{2018}", "\u{2019}", "\u{2bc}", "\u{2032}"]
 const hyphens: List<Text> = ["-", "\u{2010}", "\u{2011}", "\u{2013}", "\u{2014}"]
 const gaps: List<Text> = [" ", "   ", "\u{a0}", "\u{2009} \u{3000}", "\u{200b}"]
 

@@ -41,9 +41,11 @@ fn contents_of(folder: Str) -> List<Page> {
   })
 }
 
-// A draw's page file, as a build from before seals would have written it.
-fn unsealed_file(folder: Str) -> List<u8> {
-  var contents = contents_of(folder), file = List<u8>()
+fn unsealed_file(folder: Str) -> List<u8> { unsealed(contents_of(folder)) }
+
+// A page file, as a build from before seals would have written it.
+fn unsealed(take contents: List<Page>) -> List<u8> {
+  var file = List<u8>()
   contents[0][seal.seal_at..].fill(0)
   for number, page in contents {
     file.extend(page)
@@ -442,6 +444,22 @@ test "names that differ just in unseen characters are told apart, and never gues
           """,
         "line 4: that could be several players: Ann\u{200b}, A\u{ad}nn",
       )
+  })
+}
+
+test "a player whom an older draw has as a blank or a bye can be renamed" with scenarios {
+  (name, reason) =
+    each(("\u{200b}\u{2060}", "the new name is empty"), ("bye\u{200b}", "nobody can be named bye"))
+  with_machine(() => {
+    // The name goes over one of the same size.
+    expect run_command("cup new", input: "Anyone\nBo\n").exit_code == 0
+    var contents = contents_of("cup")
+    contents[2][..name.size].copy_from(name)
+    write_file("cup/pages", unsealed(contents))
+
+    expect run_command("cup show") == printed("final:\n  {name} v Bo\nchampion: ?")
+    expect run_command("cup rename {each("Bo", name)} {name}") == failed(1, reason)
+    expect run_command("cup rename {name} Ann") == printed("{name} is now Ann")
   })
 }
 

@@ -39,9 +39,11 @@ pub fn is_printable(text: Str) -> Bool {
   text.chars.all(char => not char.is_unsafe_to_print())
 }
 
-fn plain_char(char: Char) -> Char {
+// Returns none for a character that's unseen.
+fn plain_char(char: Char) -> Char? {
   match char {
-    '\u{2018}' | '\u{2019}' => '\''
+    '\u{ad}' | '\u{200b}'..='\u{200d}' | '\u{2060}' | '\u{feff}' => none
+    '\u{2bc}' | '\u{2018}' | '\u{2019}' => '\''
     '\u{2010}' | '\u{2011}' | '\u{2013}' => '-'
     else => if char.is_space() { ' ' } else { char }
   }
@@ -51,23 +53,30 @@ fn is_plain(key: Str) -> Bool {
   key.chars.all(char => plain_char(char) == char) and not key.contains("  ")
 }
 
-// Gives a name's key a keyboard's apostrophes and hyphens, and one space for each gap.
-fn plain_form(key: Str) -> Text {
+// Gives a text a keyboard's apostrophes and hyphens, one space for each gap, and nothing unseen.
+fn as_typed(text: Str) -> Text {
   claim never panics
   claim terminates
   claim is_plain(result)
-  claim if is_plain(key) { result == key }
 
-  if is_plain(key) { return key }
+  if is_plain(text) { return text }
   var plain = ""
-  for char in key.chars {
+  for char in text.chars {
     invariant is_plain(plain)
 
-    next = plain_char(char)
+    next = plain_char(char) else continue
     if next != ' ' or not plain.ends_with(" ") { plain.push_char(next) }
   }
 
   plain
+}
+
+// The key is made again, since an unseen character may have kept a space from being trimmed, or an
+// accent from its letter.
+fn plain_form(key: Str) -> Text {
+  claim if is_plain(key) { result == key }
+
+  if is_plain(key) { key } else { unicode.name_key(as_typed(key)) }
 }
 
 // Whether the index has just those of the first `count` lines that it should, each list in order.
@@ -144,14 +153,17 @@ fn Roster.of(take names: List<Text>) -> Roster {
 
 // Reads a list that has a name, or the word bye, on each line. Blank lines don't count.
 pub fn parse(list: Str) -> Roster {
-  lines = list.lines().map(line => without_padding(line))
+  lines = list.lines().map(line => read_line(line))
   Roster.of(lines.filter(line => not line.is_empty()).map(line => stored_name(line)))
 }
 
-pub fn without_padding(line: Str) -> Text {
+// Takes the padding off a line of the list. One that looks blank, or like a bye, is read as that.
+pub fn read_line(line: Str) -> Text {
   // A list that was joined from several files can have a byte-order mark from each.
   unmarked = line.replace("\u{feff}", "")
-  unicode.trim(unmarked)
+  typed = as_typed(line)
+  seen = unicode.trim(typed)
+  if seen.is_empty() or is_bye(seen) { seen } else { unicode.trim(unmarked) }
 }
 
 pub fn is_bye(line: Str) -> Bool { line.equals_no_case_ascii("bye") }
@@ -167,7 +179,7 @@ pub spec fn Roster.is_named(self, player: Player, name: Str) -> Bool {
     and unicode.name_key(own) == unicode.name_key(name)
 }
 
-// The same, but whatever its kinds of apostrophe, hyphen and space too.
+// The same, but whatever its kinds of apostrophe, hyphen and space, and its unseen characters.
 spec fn Roster.is_like(self, player: Player, name: Str) -> Bool {
   @names.get(player) is some(own)
     and not own.is_empty()
@@ -197,7 +209,7 @@ pub fn Roster.lookalikes(self, name: Str) -> List<Player> {
   plain = plain_form(unicode.name_key(name))
   var found = List<Player>()
   if @typographic.get(plain) is some(players) { found.extend(players) }
-  if @players.get(plain) is some(player) {
+  if is_plain(plain) and @players.get(plain) is some(player) {
     found.insert(found.partition_point(other => other < player), player)
   }
 
