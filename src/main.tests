@@ -84,6 +84,15 @@ test "new never replaces a draw, and makes none from a bad list" with scenarios 
   })
 }
 
+test "new counts blank lines when it points at one that it refuses" with scenarios {
+  with_machine(() => {
+    expect run_command("cup new", input: "Ann\n\nBo\n\nCy\n\nD\ti\n")
+      == failed(1, "line 7 has a control character")
+    expect run_command("cup new", input: "Ann\nBo\n\nbye\n  \nbye\n")
+      == failed(1, "lines 4 and 6 put a bye against a bye")
+  })
+}
+
 test "a damaged draw isn't shown, edited or replaced" with scenarios {
   with_draw(() => {
     var damaged = stored_pages(), problem = "page 1 doesn't match its checksum"
