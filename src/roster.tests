@@ -77,6 +77,36 @@ test "a list that can't be a draw is refused" {
   ) fails InvalidRoster { problem: "line 2 has a control character" }
 }
 
+test "whatever pads a list, a refusal gives the numbers of the lines that are at fault" (
+  gaps: [List<Padding>; 4],
+  specks: Specks,
+) {
+  var names: List<Text> = ["Ann", "Bo", "Cy", "Di"], list = "", numbers = List<Int>()
+  (fault, at) = (each("D\ti", "bye"), each(0..4))
+  names[at] = fault
+  if fault == "bye" { names[at ^ 1] = fault }
+  for line, name in names {
+    for piece in gaps[line] { list.add(piece.text) }
+    if not specks.is_empty() { list.add("{speckled("", specks)}\n") }
+    if name == fault { numbers.push(list.count("\n") + 1) }
+    list.add("{name}\n")
+  }
+
+  problem = match numbers {
+    [top, bottom] => "lines {top} and {bottom} put a bye against a bye"
+    else => "line {numbers[0]} has a control character"
+  }
+
+  refusal: Text? = {
+    _ = parse(list)
+    none
+  } catch e {
+    e.problem
+  }
+
+  expect refusal == problem
+}
+
 test "a roster that fills several pages reads back" {
   roster = parse(
     List.filled_by(1024, line => if line % 8 == 0 { "bye" } else { "Player {line}" }).join("\n")
