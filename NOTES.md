@@ -43,7 +43,8 @@ None.
 - A name that could be several players is refused even if only one of them has a match to play.
 - In the list of players, blank lines, byte-order marks and the spaces around a name don't count. A
   bye can't meet a bye. The program never reorders the list, or adds byes to it.
-- A new name is read the same way, so a tab or a line break around it doesn't count. One inside it
+- A line number in a refusal of `new` counts every line of the list, even a blank one.
+- A new name is read as a line is, so a tab or a line break around it doesn't count. One inside it
   is a control character.
 - A player whom an older draw has as blank or "bye", but for unseen characters, is also found by
   `''` or `bye`. Renaming them to the name that they have is refused, as it is for anyone else.

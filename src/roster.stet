@@ -101,7 +101,8 @@ spec fn is_typographic_index(index: Map<Text, List<Player>>, names: [Text], coun
     }
 }
 
-fn Roster.of(take names: List<Text>) -> Roster {
+// `number_of` says what a refusal should call each line of the draw.
+fn Roster.of(take names: List<Text>, number_of: fn(Size) -> Int) -> Roster {
   claim if succeeds {
     result.line_count == old names.size and result.names == old names
   }
@@ -126,14 +127,16 @@ fn Roster.of(take names: List<Text>) -> Roster {
 
     if name.is_empty() {
       if names[line ^ 1].is_empty() {
-        fail InvalidRoster { problem: "lines {line + 1} and {line + 2} put a bye against a bye" }
+        fail InvalidRoster {
+          problem: "lines {number_of(line)} and {number_of(line + 1)} put a bye against a bye",
+        }
       }
 
       continue
     }
 
     if not is_printable(name) {
-      fail InvalidRoster { problem: "line {line + 1} has a control character" }
+      fail InvalidRoster { problem: "line {number_of(line)} has a control character" }
     }
 
     key = unicode.name_key(name)
@@ -151,10 +154,17 @@ fn Roster.of(take names: List<Text>) -> Roster {
   Roster { line_count, names, players, typographic }
 }
 
-// Reads a list that has a name, or the word bye, on each line. Blank lines don't count.
+// Reads a list that has a name, or the word bye, on each line that isn't blank.
 pub fn parse(list: Str) -> Roster {
-  lines = list.lines().map(line => read_line(line))
-  Roster.of(lines.filter(line => not line.is_empty()).map(line => stored_name(line)))
+  var names = List<Text>(), numbers = List<Int>()
+  for index, line in list.lines() {
+    name = read_line(line)
+    if name.is_empty() { continue }
+    names.push(stored_name(name))
+    numbers.push(index + 1)
+  }
+
+  Roster.of(names, line => numbers[line])
 }
 
 // Takes the padding off a line of the list. One that looks blank, or like a bye, is read as that.
@@ -338,7 +348,7 @@ pub fn read(pages: [Page]) -> Roster {
     names.push(if new_at == 0 { listed } else { read_name(pages, line_count, line, new_at) })
   }
 
-  Roster.of(names) catch e { fail Damaged { problem: e.problem } }
+  Roster.of(names, line => line + 1) catch e { fail Damaged { problem: e.problem } }
 }
 
 fn read_name(pages: [Page], line_count: LineCount, line: Size, position: u64) -> Text {
