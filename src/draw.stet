@@ -4,11 +4,11 @@ import ./bracket {
   has_played, has_result, is_built_on, is_correction, is_erasure, is_ready, is_reinstatement,
   is_result, is_sound, is_waiting, is_withdrawal, player_at, withdrawn_at,
 }
-import ./pages { same_marks }
+import ./pages { Page, same_marks }
 import ./renames { Renames }
 import ./roster as rosters { Roster, is_free, is_replacement }
 import ./seal { same_contents }
-import ./sheet { Player, has_names, is_renaming, keeps_names }
+import ./sheet { LineCount, Player, has_names, is_renaming, keeps_names }
 import ./store { Store, starts_from_file }
 import ./wording
 
@@ -341,6 +341,24 @@ pub fn Draw.roll_back_to(edit self, depth: Size) -> List<Size> {
   @store.pages.roll_back_to(depth)
 }
 
+proof fn seal_changes_no_entry(
+  pages: [Page],
+  line_count: LineCount,
+  names: [Text],
+  listed: [Text],
+) {
+  require is_sound(pages, line_count), has_names(pages, line_count, names, listed)
+  claim every sealed: List<Page> {
+    if same_contents(sealed, pages) {
+      is_sound(sealed, line_count) and has_names(sealed, line_count, names, listed)
+    }
+  } by {
+    if same_contents(sealed, pages) {
+      prove every at in 0..2 * line_count { sheet.place(sealed, at) == sheet.place(pages, at) }
+    }
+  }
+}
+
 pub fn Draw.commit(edit self) {
   claim if succeeds {
     Store.commit returned _ and same_contents(@store.stored, old @store.pages.current)
@@ -348,6 +366,7 @@ pub fn Draw.commit(edit self) {
 
   // Even a commit that fails forgets the savepoints.
   @release_after(0)
+  proof seal_changes_no_entry(@store.pages.current, @roster.line_count, @roster.names, @loaded)
   @store.commit()
   @renames = Renames(proof_only(@roster.names))
 }

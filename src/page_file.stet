@@ -67,6 +67,7 @@ pub fn read_page(file: io.File, number: Size) -> (Page, Format) {
 
 pub fn read_pages(file: io.File) -> List<Page> {
   claim never uses files except [files.read]
+  claim if succeeds { is_intact(result) }
   claim every contents: List<u8> {
     if succeeds and io.holds(file.name, contents) { has_pages(contents, result) }
   }

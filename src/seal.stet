@@ -4,7 +4,7 @@
 //   entries. That's how a journal knows its own file.
 // - a digest of all the other pages, so that they can't be mixed with another commit's
 import crc
-import ./pages { Page, Pages, page_capacity }
+import ./pages { Page, Pages, page_capacity, same_marks }
 
 const mark: u8 = 'S'
 const stamp_size = 16
@@ -46,10 +46,16 @@ pub fn sealed_header(pages: [Page]) -> Page {
 // Seals a transaction's pages for a commit to a file that's in this format.
 pub fn renew(edit pages: Pages, format: Format) {
   require not pages.current.is_empty()
+  claim same_contents(pages.current, old pages.current) and same_marks(pages, old pages)
+  claim format_of(pages.current) is :sealed and is_intact(pages.current)
 
   // A file's first seal changes the checksum of every page, so they all have to be written.
   if format is :unsealed {
-    for number in 1..pages.current.size { pages.write(number, pages.current[number]) }
+    for number in 1..pages.current.size {
+      invariant pages.current == old pages.current and same_marks(pages, old pages)
+
+      pages.write(number, pages.current[number])
+    }
   }
 
   pages.write(0, sealed_header(pages.current))

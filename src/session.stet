@@ -44,12 +44,14 @@ fn is_commit(line: [u8]) -> Bool {
 // is refused, the next commit is too.
 pub fn Session.answer(edit self, line: [u8]) -> Reply {
   claim before Store.commit(_) { not old @is_in_doubt }
-  claim if succeeds or fails Refused(_) {
-    @is_in_doubt == if is_rollback(line) { fails } else { old @is_in_doubt and not is_commit(line) }
+  claim if old @is_in_doubt and is_commit(line) {
+    fails Refused(_) and identical(@draw, old @draw) and not @is_in_doubt
+  } else if succeeds or fails Refused(_) {
+    @is_in_doubt == if is_rollback(line) { fails } else { old @is_in_doubt }
   }
 
-  claim if old @is_in_doubt and is_commit(line) { fails Refused(_) and identical(@draw, old @draw) }
-
+  claim before Store.commit(_) { Store.commit never failed }
+  claim if succeeds or fails Refused(_) { Store.commit never failed }
   claim if succeeds { last run_line returned reply and reply == result }
 
   if @is_in_doubt and is_commit(line) {
@@ -68,6 +70,8 @@ pub fn Session.answer(edit self, line: [u8]) -> Reply {
 
 fn run_line(edit draw: Draw, line: [u8]) -> Reply {
   claim before Store.commit(_) { is_commit(line) }
+  claim before Store.commit(_) { Store.commit never failed }
+  claim if succeeds or fails Refused(_) { Store.commit never failed }
   claim if fails Refused(_) {
     draw.store.pages.current == old draw.store.pages.current
       and same_marks(draw.store.pages, old draw.store.pages)

@@ -10,7 +10,7 @@ import io
 import ./journal { Journal }
 import ./page_file { Damaged, page_size, read_page, read_pages, write_page }
 import ./pages { Page, Pages, Undo, undoes }
-import ./seal { Format, format_of, same_contents, sealed_header }
+import ./seal { Format, format_of, is_intact, same_contents, sealed_header }
 
 // This is long enough for a queue of single commands, but not for a referee's open session.
 const editor_wait = 5s
@@ -26,6 +26,7 @@ pub type Store {
   folder: io.Folder,
   editor_lock: io.Lock,
 }
+  claim @format == format_of(@stored)
 
 // Whether the transaction's first mark stands for what's in the file.
 pub spec fn starts_from_file(store: Store) -> Bool { store.pages.marks[0].snapshot == store.stored }
@@ -249,6 +250,9 @@ pub fn Store.commit(edit self) {
   claim if succeeds {
     every number, page in @pages.current { (old @stored).get(number) == page or is_written(number) }
   }
+
+  // The pages that it leaves have a seal, and match it.
+  claim before write_changes(_, _, current) { format_of(current) is :sealed and is_intact(current) }
 
   // What goes into the journal leads back to the last commit.
   claim before write_changes(_, undo, current) {
