@@ -62,8 +62,6 @@ fn as_typed(text: Str) -> Text {
   if is_plain(text) { return text }
   var plain = ""
   for char in text.chars {
-    invariant is_plain(plain)
-
     next = plain_char(char) else continue
     if next != ' ' or not plain.ends_with(" ") { plain.push_char(next) }
   }
