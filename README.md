@@ -94,7 +94,13 @@ refused if it's empty, has a control character, is `bye` or is another player's 
   draw" and not as damage, and `new` may use the folder.
 - Turkish İ and ı don't match i and I. So type those letters as the list has them: `Işık` isn't
   found by `IŞIK`, nor `İpek` by `ipek`.
-- Builds from before `rename` was added report a draw that has a renamed player as damaged.
+- A draw from a build before seals (see below) opens and recovers as it did, and gets a seal at its
+  next commit. But among files that only those builds wrote, a mix of two copies can pass as sound,
+  and a journal can undo another copy that has the same entries. The first builds' journals can undo
+  any such copy. A seal that's added later doesn't reveal an earlier mix.
+- Those builds report a draw that has a seal as damaged.
+- A copy that's taken during a commit has that commit's journal. If you refresh it in place when
+  that's still the last commit, the copy goes back to the one before.
 
 ## How it's stored
 `pages` has 4,096-byte pages, each with a checksum. A command loads and checks all of them, and a
@@ -104,14 +110,19 @@ those pages, syncs them, and removes the journal. Any command that finds a journ
 old contents back. So don't delete a journal, and copy a draw as a whole folder, while nobody is
 editing it.
 
+Each commit also writes a *seal* in page 0, with a random stamp and a digest of all the other pages.
+The stamp ties a journal to its own commit, so two draws with the same entries don't have the same
+bytes. The digest shows a file that mixes two commits, as a copy that stops halfway does. An older
+draw's first seal rewrites every page, with a checksum that tells it from an older copy's.
+
 To restore a backup, move the folder aside and copy the backup to its name. A session that's still
 open then refuses to commit its edits. If you copy the backup into a folder that has a journal,
 commands say that the journal belongs to another copy, and change nothing. Only then delete the
 journal, to keep the backup.
 
-In src/, pages.stet has the savepoints, store.stet the commit and recovery, sheet.stet the layout,
-roster.stet and renames.stet the names, and bracket.stet and corrections.stet the rules, whose
-lemmas are in src/proofs/. Loading a draw of 262,144 players takes about 50 ms.
+In src/, pages.stet has the savepoints, store.stet the commit and recovery, seal.stet the seal,
+sheet.stet the layout, roster.stet and renames.stet the names, and bracket.stet and corrections.stet
+the rules, whose lemmas are in src/proofs/. Loading a draw of 262,144 players takes about 50 ms.
 
 ## What's proved
 - **Savepoints.** Going back to a savepoint makes every page what it was when that mark was set,
@@ -120,9 +131,10 @@ lemmas are in src/proofs/. Loading a draw of 262,144 players takes about 50 ms.
   draw as it was loaded or last committed.
 - **Loading.** The pages that are loaded are the file's bytes, and each matches its checksum, if
   nothing writes the file meanwhile. They're read under a lock, and only once the folder has been
-  synced and any journal undone.
+  synced and any journal undone. That they match their seal's digest is checked on every load.
 - **Commits.** A commit that succeeds has written every page that's new or different, each at its
-  own position. Before it writes a page, it has:
+  own position. The pages that it leaves have a seal that matches them, and are otherwise just the
+  transaction's. Before it writes a page, it has:
   - seen that the folder's name still leads to the folder that was opened
   - locked the page file, and seen that it still holds the last commit
   - saved a journal from which that commit can be restored
@@ -133,6 +145,9 @@ lemmas are in src/proofs/. Loading a draw of 262,144 players takes about 50 ms.
 - **Reports.** A session answers "committed" only when it has committed all its edits, and `new`
   reports a draw only once it's committed. A single edit is reported only after a commit has
   succeeded, but that this commit includes the edit is only tested.
+- **Refused rollbacks.** After a rollback is refused, nothing is committed until a `commit` has been
+  refused or a rollback has succeeded. That refusal keeps the edits and marks, and no other line
+  causes it. Which lines count as a rollback is only tested.
 - **Names.** A name that you type means the player who has it, or else the only player whose name is
   like it, or else nobody. So a player's own name always reaches them, and an edit never picks one
   of several lookalikes.
@@ -168,15 +183,16 @@ These rules share some gaps:
   the file or moving the folder in the middle of a commit.
 - The proofs about names start from the names that were loaded. That a player who hasn't been
   renamed is loaded with the name from your list is only tested.
-- So is what counts as printable, as `bye` or as a lookalike, and what's trimmed from a name.
+- So is what counts as printable, as blank, as `bye` or as a lookalike, and what's trimmed from a
+  name.
 - The proofs about the draw read the pages the same way as the program does, so they wouldn't notice
   a change of layout that made older files unreadable.
 
 ## What's checked at run time
-Each command checks the draw as it loads it: the checksums, the header, the names, the scores and
-that it's sound. A whole page from another copy of the draw can pass these checks. Recovery checks
-the journal's checksum, and that the file's pages are ones which the interrupted commit found or
-wrote. A failure is reported as damage.
+Each command checks the draw as it loads it: the checksums, the seal, the header, the names, the
+scores and that it's sound. Recovery checks the journal's checksum, and that the file's pages are
+ones which the interrupted commit found or wrote. A failure is reported as damage. The checksums
+have 32 bits and the digest 64, so they catch accidents, and not a forgery.
 
 ## What's only tested
 - That a kill, a power cut or a failing disk leaves the last commit whole, even during recovery. A
@@ -185,8 +201,9 @@ wrote. A failure is reported as damage.
   commit.
 - That damaged files are reported, that all that's committed loads again, and that the page file's
   layout stays the same.
-- That recovery tells the journal's own page file from another copy. REVIEWS.md has a case where it
-  doesn't.
+- That recovery tells the journal's own page file from any other commit's, and that a mix of two
+  commits is reported. Both are tried on generated histories of two copies, new and older.
+- That draws and journals from older builds open and recover.
 - That a folder which was moved away and back again still commits.
 - Reading the list of players.
 - That a session takes a score from its line as it was typed.

@@ -1,4 +1,7 @@
 # Reviews
+Since these were written, both bugs have been fixed. So have the page from another copy, the pasted
+script's commit, the names with unseen characters or U+02BC, and the line numbers of `new`.
+README.md has the limits that remain for older files. The other points stand.
 
 ## 2027-01-06, of 0e2edb6
 One minor bug. The last commit came back whole after every kill and failure that I tried.
