@@ -96,6 +96,7 @@ pub fn Draw.enter_result(edit self, winner_name: Str, loser_name: Str, score: St
   claim identical(@roster, old @roster) and same_marks(@store.pages, old @store.pages)
   claim keeps_names(before, @store.pages.current, @roster.line_count)
   claim if fails { @store.pages.current == before }
+  claim if succeeds { result != "committed" }
   claim if succeeds {
     @roster.find(winner_name) is some(winner)
       and @roster.find(loser_name) is some(loser)
@@ -131,6 +132,7 @@ pub fn Draw.withdraw(edit self, name: Str) -> Text {
   claim identical(@roster, old @roster) and same_marks(@store.pages, old @store.pages)
   claim keeps_names(before, @store.pages.current, @roster.line_count)
   claim if fails { @store.pages.current == before }
+  claim if succeeds { result != "committed" }
   claim if succeeds {
     @roster.find(name) is some(player)
       and any at in 2..2 * @roster.line_count { is_waiting(before, at, player) }
