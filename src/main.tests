@@ -158,6 +158,11 @@ test "the layout of the page file stays the same" with scenarios {
     expect run_session_of("rename Ed Eddie\nrename Ann Anne\ncommit\n").exit_code == 0
     expect codec.hex(sha256.sha256(unsealed_file("cup")))
       == "3323a6a33f98f0c63e509bad11144b56617c210aeead9ba0cea3e28618ee935f"
+
+    // This leaves out just the seal's random stamp, and the checksum that depends on it.
+    file = stored_pages()
+    expect codec.hex(sha256.sha256(concat([file[..4068], file[4084..4092], file[4096..]])))
+      == "e2b0255e7fa4b9e823402437d7263ad5b2fe926ded1e2728c0955760349e8d2e"
   })
 }
 
