@@ -19,7 +19,7 @@ None.
    shown or edited is, as a whole, one that was committed.
 8. Neither a commit nor a recovery mixes its pages with those of another copy of the draw. A journal
    only undoes the commit that wrote it, and not another that made the same entries. README.md has
-   the limits of this rule and the last, for files from older builds.
+   the limits of this rule and rule 7, for files from older builds.
 9. When it says "committed", the edits are in the draw that had the folder's name as the commit
    began.
 10. A score is stored as I typed it, but for its spacing and one enclosing pair of quotes.
