@@ -2,58 +2,17 @@
 import codec
 import sha256
 import server/scenarios {
-  CommandResult, check_all_or_nothing, check_concurrent, power_loss, read_file_bytes, run_command,
-  start_command, becomes_true, write_file,
+  becomes_true, check_all_or_nothing, check_concurrent, power_loss, run_command, start_command,
+  write_file,
 }
 import ./journal
-import ./pages { Page, Undo, blank_page }
-import ./seal
-
-const entrants = "Ann\nbye\nBo\nCy\nDi\nEd\nFlo Ray\nGus\n"
-
-fn with_machine(scene: fn()) { scenarios.run(main, autostart: false, scene) }
-
-// Runs the scene on a machine that has a new draw in the folder "cup".
-fn with_draw(scene: fn()) {
-  with_machine(() => {
-    expect run_command("cup new", input: entrants) == printed("made a draw of 8 lines")
-    scene()
-  })
+import ./pages { Undo }
+import ./scenes/helpers {
+  contents_of, enter_all, enter_title_by_walkovers, entrants, failed, growing_session, printed,
+  run_session_of, stopped, stored_pages, unsealed, unsealed_file, with_draw,
 }
 
-fn printed(text: Str) -> CommandResult { CommandResult { stdout: "{text}\n" } }
-
-fn failed(exit_code: Int, message: Str) -> CommandResult {
-  CommandResult { exit_code, stderr: "draw: {message}\n" }
-}
-
-fn stored_pages() -> List<u8> {
-  read_file_bytes("cup/pages") else panic("the draw has been made")
-}
-
-// A draw's pages, without their checksums.
-fn contents_of(folder: Str) -> List<Page> {
-  file = read_file_bytes("{folder}/pages") else panic("the draw has been made")
-  file.chunks(page_file.page_size).map(block => {
-    var page = blank_page
-    page.copy_from(block[..page.size])
-    page
-  })
-}
-
-fn unsealed_file(folder: Str) -> List<u8> { unsealed(contents_of(folder)) }
-
-// A page file, as a build from before seals would have written it.
-fn unsealed(take contents: List<Page>) -> List<u8> {
-  var file = List<u8>()
-  contents[0][seal.seal_at..].fill(0)
-  for number, page in contents {
-    file.extend(page)
-    file.put_le32(page_file.checksum(number, page, :unsealed))
-  }
-
-  file
-}
+pub fn with_machine(scene: fn()) { scenarios.run(main, autostart: false, scene) }
 
 test "a new draw is shown round by round" with scenarios {
   with_draw(() => {
@@ -250,8 +209,6 @@ test "whatever fails, a withdrawal and its walkover are stored together or not a
     with scenarios {
   with_draw(() => check_all_or_nothing("cup withdraw Bo", reads: ["cup show"]))
 }
-
-fn run_session_of(lines: Str) -> CommandResult { run_command("cup session", input: lines) }
 
 test "undoing a withdrawal keeps the edits before its savepoint" with scenarios {
   with_draw(() => {
@@ -614,11 +571,6 @@ test "a session doesn't commit into a backup that was restored meanwhile" with s
   })
 }
 
-// This overwrites two pages and adds a third.
-fn growing_session() -> Text {
-  "withdraw Di\nsavepoint mark\nwithdraw Gus\nrollback to mark\nresult Bo Cy {"6".repeat(5000)}\ncommit\n"
-}
-
 test "whatever fails, even in recovery, a session is stored whole or not at all" with scenarios {
   with_draw(() => check_all_or_nothing("cup session", input: growing_session(), reads: [
     "cup show",
@@ -728,22 +680,6 @@ test "a command can run while another is recovering" (first: Concurrent, second:
   })
 }
 
-fn enter_all(edits: [Str]) {
-  expect run_session_of("{edits.join("\n")}\ncommit\n").exit_code == 0
-}
-
-// Gus beats Flo Ray, and is the champion by two walkovers.
-fn enter_title_by_walkovers() {
-  enter_all([
-    "result Bo Cy",
-    "result Ann Bo",
-    "result Di Ed",
-    "withdraw Di",
-    "withdraw Ann",
-    "result Gus 'Flo Ray' 6-4",
-  ])
-}
-
 test "an erased winner loses the walkovers, which wait for whoever comes through" with scenarios {
   with_draw(() => {
     enter_title_by_walkovers()
@@ -851,11 +787,6 @@ test "both helps list the corrections and rename" with scenarios {
       expect help.contains(usage)
     }
   })
-}
-
-// A script that printed some answers before a line was refused.
-fn stopped(answers: Str, message: Str) -> CommandResult {
-  CommandResult { ..failed(1, message), stdout: "{answers}\n" }
 }
 
 test "a referee puts right a wrong winner, wrong scores and a wrong withdrawal" with scenarios {
