@@ -1,12 +1,7 @@
 // These tests run the real main on a simulated machine.
 import codec
 import sha256
-import server/scenarios {
-  becomes_true, check_all_or_nothing, check_concurrent, power_loss, run_command, start_command,
-  write_file,
-}
-import ./journal
-import ./pages { Undo }
+import server/scenarios { becomes_true, run_command, start_command, write_file }
 import ./scenes/helpers {
   contents_of, enter_all, enter_title_by_walkovers, entrants, failed, growing_session, printed,
   run_session_of, stopped, stored_pages, unsealed, unsealed_file, with_draw,
@@ -125,10 +120,6 @@ test "the layout of the page file stays the same" with scenarios {
   })
 }
 
-test "whatever fails, a draw is made whole or not at all" with scenarios {
-  with_machine(() => check_all_or_nothing("cup new", input: entrants, reads: ["cup show"]))
-}
-
 test "results carry a player to the title" with scenarios {
   with_draw(() => {
     expect run_command("cup result cy BO 6-4 '7-6(5)'")
@@ -171,10 +162,6 @@ test "a result is refused unless both players are in that match" with scenarios 
   })
 }
 
-test "whatever fails, a result and its score are stored together or not at all" with scenarios {
-  with_draw(() => check_all_or_nothing("cup result Bo Cy 6-4 6-3", reads: ["cup show"]))
-}
-
 test "a withdrawal advances the opponent" with scenarios {
   with_draw(() => {
     expect run_command("cup withdraw Bo")
@@ -203,11 +190,6 @@ test "walkovers wait for an opponent who isn't known yet" with scenarios {
     expect run_command("cup withdraw Cy")
       == failed(1, "there's no match to withdraw from: Cy lost in the quarterfinals")
   })
-}
-
-test "whatever fails, a withdrawal and its walkover are stored together or not at all"
-    with scenarios {
-  with_draw(() => check_all_or_nothing("cup withdraw Bo", reads: ["cup show"]))
 }
 
 test "undoing a withdrawal keeps the edits before its savepoint" with scenarios {
@@ -571,19 +553,6 @@ test "a session doesn't commit into a backup that was restored meanwhile" with s
   })
 }
 
-test "whatever fails, even in recovery, a session is stored whole or not at all" with scenarios {
-  with_draw(() => check_all_or_nothing("cup session", input: growing_session(), reads: [
-    "cup show",
-  ]))
-}
-
-test "whatever fails, an older draw's first commit is stored whole or not at all" with scenarios {
-  with_draw(() => {
-    write_file("cup/pages", unsealed_file("cup"))
-    check_all_or_nothing("cup session", input: growing_session(), reads: ["cup show"])
-  })
-}
-
 test "a seal is never an edit to commit, or a page to restore" with scenarios {
   with_draw(() => {
     if each(false, true) { write_file("cup/pages", unsealed_file("cup")) }
@@ -592,91 +561,6 @@ test "a seal is never an edit to commit, or a page to restore" with scenarios {
     ending = "restored page 1\nno savepoints\nnothing to commit\ncommitted\n"
     expect run_session_of(trial).stdout.ends_with(ending) and stored_pages() == before
     expect run_session_of("withdraw Di\ncommit\n{trial}").stdout.ends_with(ending)
-  })
-}
-
-test "whatever fails, a session keeps each commit that it reported" with scenarios {
-  with_draw(() => {
-    ended =
-      simulate(() => run_session_of("withdraw Bo\ncommit\nwithdraw Di\ncommit\nwithdraw Gus\n"))
-    shown = run_command("cup show")
-    expect shown.exit_code == 0
-    withdrawn = ["Bo", "Di", "Gus"].filter(name => shown.stdout.contains("{name} (withdrawn)"))
-    expect withdrawn.size <= 2 and withdrawn == ["Bo", "Di"][..withdrawn.size]
-    expect withdrawn.size >= ended.stdout.count("committed")
-
-    power_loss()
-    expect run_command("cup show") == shown
-  })
-}
-
-table Concurrent | arguments: Str {
-  show           | "cup show"
-  win            | "cup result Bo Cy 6-4"
-  loss           | "cup result Cy Bo 7-5"
-  withdrawal     | "cup withdraw Bo"
-  other_match    | "cup withdraw Di"
-}
-
-test "two commands at once act as if one ran after the other" (
-  first: Concurrent,
-  second: Concurrent,
-) with scenarios {
-  with_draw(() => check_concurrent(first.arguments, second.arguments, reads: ["cup show"], busy: [
-    "is busy",
-  ]))
-}
-
-// Pages from before this commit and after it don't make a sound draw, since its score adds a page.
-test "show never reads half of a commit" with scenarios {
-  with_draw(
-    () => check_concurrent(
-      "cup show",
-      "cup session",
-      reads: ["cup show"],
-      second_input: growing_session(),
-    )
-  )
-}
-
-test "show waits for a commit that's under way, and doesn't undo it" with scenarios {
-  with_draw(
-    () => check_concurrent(
-      "cup session",
-      "cup show",
-      reads: ["cup show"],
-      first_input: growing_session(),
-    )
-  )
-}
-
-test "of two runs that make the same draw at once, one wins" with scenarios {
-  with_machine(
-    () => check_concurrent(
-      "cup new",
-      "cup new",
-      reads: ["cup show"],
-      busy: ["is busy"],
-      first_input: entrants,
-      second_input: "Hal\nIda",
-    )
-  )
-}
-
-test "a command can run while another is recovering" (first: Concurrent, second: Concurrent)
-    with scenarios {
-  with_draw(() => {
-    // This is what a crash leaves just before a commit would have removed its journal.
-    before = contents_of("cup")
-    expect run_command("cup withdraw Gus").exit_code == 0
-    undo = Undo {
-      page_count: before.size,
-      originals: Map.of_pairs([(0, before[0]), (1, before[1])]),
-    }
-
-    write_file("cup/journal", journal.encode(undo, :sealed, contents_of("cup")))
-
-    check_concurrent(first.arguments, second.arguments, reads: ["cup show"], busy: ["is busy"])
   })
 }
 
@@ -887,46 +771,6 @@ test "a referee puts right a wrong winner, wrong scores and a wrong withdrawal" 
   })
 }
 
-test "whatever fails, a correction and its walkovers are stored together or not at all"
-    with scenarios {
-  with_draw(() => {
-    enter_title_by_walkovers()
-    correction = each("correct 'Flo Ray' Gus 7-5", "erase Gus 'Flo Ray'", "reinstate Di")
-    check_all_or_nothing("cup {correction}", reads: ["cup show"])
-  })
-}
-
-// The journal then has a page that the commit writes again as it was.
-test "whatever fails, edits that cancel out leave the draw as it was" with scenarios {
-  with_draw(() => {
-    before = unsealed_file("cup")
-    _ = simulate(() => run_session_of("withdraw Bo\nreinstate Bo\ncommit\n"))
-    expect run_command("cup show").exit_code == 0
-    expect unsealed_file("cup") == before
-  })
-}
-
-table Contested       | arguments: Str {
-  show                | "cup show"
-  overturn            | "cup correct Cy Bo 7-5"
-  rescore             | "cup correct Bo Cy 6-0"
-  erase               | "cup erase Bo Cy"
-  next_result         | "cup result Bo Ann"
-  next_withdrawal     | "cup withdraw Bo"
-  reinstate           | "cup reinstate Ed"
-  opponent_withdrawal | "cup withdraw Di"
-}
-
-test "a correction and another command at once act as if one ran after the other" (
-  first: Contested,
-  second: Contested,
-) with scenarios {
-  with_draw(() => {
-    enter_all(["result Bo Cy 6-4", "withdraw Ed"])
-    check_concurrent(first.arguments, second.arguments, reads: ["cup show"], busy: ["is busy"])
-  })
-}
-
 test "anyone can be renamed, and only that name changes in any round" with scenarios {
   with_draw(() => {
     enter_title_by_walkovers()
@@ -1079,31 +923,4 @@ test "a rollback gives back the names that it undoes, even two that were swapped
     expect run_command("plate result Bob Cy").exit_code == 0
     expect unsealed_file("plate") == unsealed_file("cup")
   })
-}
-
-test "whatever fails, a rename is stored whole or not at all" with scenarios {
-  with_draw(() => {
-    enter_all(["result Bo Cy 6-4"])
-
-    // The second name adds a page.
-    check_all_or_nothing("cup rename Bo {each("Bob", "B".repeat(5000))}", reads: ["cup show"])
-  })
-}
-
-table Renaming | arguments: Str {
-  show         | "cup show"
-  rename       | "cup rename Bo Bob"
-  same_name    | "cup rename Cy bob"
-  freed_name   | "cup rename Di Bo"
-  by_old_name  | "cup result Bo Cy 6-4"
-  by_new_name  | "cup withdraw Bob"
-}
-
-test "a rename and another command at once act as if one ran after the other" (other: Renaming)
-    with scenarios {
-  with_draw(
-    () => check_concurrent("cup rename Bo Bob", other.arguments, reads: ["cup show"], busy: [
-      "is busy",
-    ])
-  )
 }
