@@ -5,64 +5,52 @@ import ../main { with_machine }
 import ../pages { Undo }
 import ./helpers { contents_of, enter_all, entrants, growing_session, with_draw }
 
-table Concurrent | arguments: Str {
-  show           | "cup show"
-  win            | "cup result Bo Cy 6-4"
-  loss           | "cup result Cy Bo 7-5"
-  withdrawal     | "cup withdraw Bo"
-  other_match    | "cup withdraw Di"
+// In each of these lists, most commands bear on one match or on one name.
+const deciding_a_match: List<Text> = [
+  "show",
+  "result Bo Cy 6-4",
+  "result Cy Bo 7-5",
+  "withdraw Bo",
+  "withdraw Di",
+]
+
+const correcting_a_match: List<Text> = [
+  "show",
+  "correct Cy Bo 7-5",
+  "correct Bo Cy 6-0",
+  "erase Bo Cy",
+  "result Bo Ann",
+  "withdraw Bo",
+  "reinstate Ed",
+  "withdraw Di",
+]
+
+const using_a_name: List<Text> = [
+  "show",
+  "rename Bo Bob",
+  "rename Cy bob",
+  "rename Di Bo",
+  "result Bo Cy 6-4",
+  "withdraw Bob",
+]
+
+fn expect_to_take_turns(first: Str, second: Str) {
+  check_concurrent("cup {first}", "cup {second}", reads: ["cup show"], busy: ["is busy"])
 }
 
-test "two commands at once act as if one ran after the other" (
-  first: Concurrent,
-  second: Concurrent,
-) with scenarios {
-  with_draw(() => check_concurrent(first.arguments, second.arguments, reads: ["cup show"], busy: [
-    "is busy",
-  ]))
-}
-
-table Contested       | arguments: Str {
-  show                | "cup show"
-  overturn            | "cup correct Cy Bo 7-5"
-  rescore             | "cup correct Bo Cy 6-0"
-  erase               | "cup erase Bo Cy"
-  next_result         | "cup result Bo Ann"
-  next_withdrawal     | "cup withdraw Bo"
-  reinstate           | "cup reinstate Ed"
-  opponent_withdrawal | "cup withdraw Di"
-}
-
-test "a correction and another command at once act as if one ran after the other" (
-  first: Contested,
-  second: Contested,
-) with scenarios {
+test "two commands at once act as if one ran after the other" with scenarios {
+  (entered, first, second) = each<(List<Str>, Text, Text)>(
+    ([], each(deciding_a_match), each(deciding_a_match)),
+    (["result Bo Cy 6-4", "withdraw Ed"], each(correcting_a_match), each(correcting_a_match)),
+    ([], "rename Bo Bob", each(using_a_name)),
+  )
   with_draw(() => {
-    enter_all(["result Bo Cy 6-4", "withdraw Ed"])
-    check_concurrent(first.arguments, second.arguments, reads: ["cup show"], busy: ["is busy"])
+    if not entered.is_empty() { enter_all(entered) }
+    expect_to_take_turns(first, second)
   })
 }
 
-table Renaming | arguments: Str {
-  show         | "cup show"
-  rename       | "cup rename Bo Bob"
-  same_name    | "cup rename Cy bob"
-  freed_name   | "cup rename Di Bo"
-  by_old_name  | "cup result Bo Cy 6-4"
-  by_new_name  | "cup withdraw Bob"
-}
-
-test "a rename and another command at once act as if one ran after the other" (other: Renaming)
-    with scenarios {
-  with_draw(
-    () => check_concurrent("cup rename Bo Bob", other.arguments, reads: ["cup show"], busy: [
-      "is busy",
-    ])
-  )
-}
-
-test "a command can run while another is recovering" (first: Concurrent, second: Concurrent)
-    with scenarios {
+test "a command can run while another is recovering" with scenarios {
   with_draw(() => {
     // This is what a crash leaves just before a commit would have removed its journal.
     before = contents_of("cup")
@@ -74,7 +62,7 @@ test "a command can run while another is recovering" (first: Concurrent, second:
 
     write_file("cup/journal", journal.encode(undo, :sealed, contents_of("cup")))
 
-    check_concurrent(first.arguments, second.arguments, reads: ["cup show"], busy: ["is busy"])
+    expect_to_take_turns(each(deciding_a_match), each(deciding_a_match))
   })
 }
 
