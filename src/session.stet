@@ -1,11 +1,11 @@
 // The commands of a session. A session is always in a transaction, and a commit starts the next.
 import ./draw { Draw, Refused }
 import ./pages { Pages, lists_changes, same_marks }
+import ./request { Edit, Request }
 import ./roster { is_printable }
 import ./seal { same_contents }
 import ./store { Store }
 import ./wording
-import ./words
 
 const help = """
   result WINNER LOSER [SCORE]   enter a result
@@ -33,43 +33,47 @@ pub type Session { pub readonly draw: Draw, is_in_doubt: Bool = false }
 
 pub fn Session.open(folder: Path) -> Session { Session { draw: Draw.open(folder) } }
 
-// This counts a line whose other words can't be read.
-fn is_rollback(line: [u8]) -> Bool { words.first(line.utf8_lossy()) == "rollback" }
-
-fn is_commit(line: [u8]) -> Bool {
-  line.utf8() is some(text) and words.split(text) is some(["commit"])
-}
-
 // Lines that were pasted at a terminal run before anyone has read the answers. So after a rollback
 // is refused, the next commit is too.
 pub fn Session.answer(edit self, line: [u8]) -> Reply {
+  spec asked = Request.parse(line)
   claim before Store.commit(_) { not old @is_in_doubt }
-  claim if old @is_in_doubt and is_commit(line) {
+  claim if old @is_in_doubt and asked is :commit {
     fails Refused(_) and identical(@draw, old @draw) and not @is_in_doubt
   } else if succeeds or fails Refused(_) {
-    @is_in_doubt == if is_rollback(line) { fails } else { old @is_in_doubt }
+    @is_in_doubt == if asked.is_rollback() { fails } else { old @is_in_doubt }
   }
 
   claim before Store.commit(_) { Store.commit never failed }
   claim if succeeds or fails Refused(_) { Store.commit never failed }
-  claim if succeeds { last run_line returned reply and reply == result }
+  claim if succeeds { last carry_out returned reply and reply == result }
 
-  if @is_in_doubt and is_commit(line) {
-    @is_in_doubt = false
-    fail Refused { reason: "a rollback was refused: check with show, then commit again" }
-  }
+  request = Request.parse(line)
+  reply = {
+    if @is_in_doubt and request is :commit {
+      fail Refused { reason: "a rollback was refused: check with show, then commit again" }
+    }
 
-  reply = run_line(edit @draw, line) catch Refused(refused) {
-    if is_rollback(line) { @is_in_doubt = true }
+    carry_out(edit @draw, request)
+  } catch Refused(refused) {
+    @note_outcome(request, is_refused: true)
     fail refused
   }
 
-  if @is_in_doubt and is_rollback(line) { @is_in_doubt = false }
+  @note_outcome(request, is_refused: false)
   reply
 }
 
-fn run_line(edit draw: Draw, line: [u8]) -> Reply {
-  claim before Store.commit(_) { is_commit(line) }
+fn Session.note_outcome(edit self, request: Request, is_refused: Bool) {
+  @is_in_doubt = match request {
+    :commit => false  // Only one commit is held back.
+    _ if request.is_rollback() => is_refused
+    else => @is_in_doubt
+  }
+}
+
+fn carry_out(edit draw: Draw, request: Request) -> Reply {
+  claim before Store.commit(_) { request is :commit }
   claim before Store.commit(_) { Store.commit never failed }
   claim if succeeds or fails Refused(_) { Store.commit never failed }
   claim if fails Refused(_) {
@@ -87,30 +91,31 @@ fn run_line(edit draw: Draw, line: [u8]) -> Reply {
     same_contents(draw.store.stored, old draw.store.pages.current)
   }
 
-  text = line.utf8() else fail Refused { reason: "the line isn't UTF-8" }
-  command = words.split(text) else fail Refused {
-    reason: "a quote is left open (put double quotes around a name that has an apostrophe)",
-  }
-
-  :say(match command {
-    [] => return :nothing
-    ["quit"] => return :quit
-    ["result", winner, loser, score] => draw.enter_result(winner, loser, score)
-    ["withdraw", player] => draw.withdraw(player)
-    ["correct", winner, loser, score] => draw.correct(winner, loser, score)
-    ["erase", first, second] => draw.erase(first, second)
-    ["reinstate", player] => draw.reinstate(player)
-    ["rename", player, name] => draw.rename(player, name)
-    ["savepoint", name] => set_savepoint(edit draw, name)
-    ["rollback", "to", name] => roll_back_to(edit draw, name)
-    ["release", name] => release(edit draw, name)
-    ["rollback"] => roll_back(edit draw)
-    ["commit"] => commit(edit draw)
-    ["show"] => wording.describe_draw(draw.store.pages.current, draw.roster)
-    ["status"] => status(draw.store.pages)
-    ["help"] => help
-    else => fail Refused { reason: "that isn't a command, or has the wrong words (try help)" }
+  :say(match request {
+    :change(wanted) => make_edit(edit draw, wanted)
+    :savepoint(name) => set_savepoint(edit draw, name)
+    :rollback_to(name) => roll_back_to(edit draw, name)
+    :release(name) => release(edit draw, name)
+    :rollback => roll_back(edit draw)
+    :commit => commit(edit draw)
+    :show => wording.describe_draw(draw.store.pages.current, draw.roster)
+    :status => status(draw.store.pages)
+    :help => help
+    :quit => return :quit
+    :nothing => return :nothing
+    :invalid(mistake, _) => fail Refused { reason: mistake.reason }
   })
+}
+
+fn make_edit(edit draw: Draw, wanted: Edit) -> Text {
+  match wanted {
+    :result(winner, loser, score) => draw.enter_result(winner, loser, score)
+    :withdraw(player) => draw.withdraw(player)
+    :correct(winner, loser, score) => draw.correct(winner, loser, score)
+    :erase(first, second) => draw.erase(first, second)
+    :reinstate(player) => draw.reinstate(player)
+    :rename(player, name) => draw.rename(player, name)
+  }
 }
 
 fn commit(edit draw: Draw) -> Text {
