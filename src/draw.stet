@@ -10,7 +10,7 @@ import ./roster as rosters { Roster, is_free, is_replacement }
 import ./seal { same_contents }
 import ./sheet { LineCount, Player, has_names, is_renaming, keeps_names }
 import ./store { Store, starts_from_file }
-import ./wording
+import ./wording { Report }
 
 // The referee asked for something that can't be done, and nothing has changed.
 pub data Refused { reason: Text }
@@ -91,12 +91,11 @@ fn check_printable(score: Str) {
 }
 
 // Enters a result, and says what came of it.
-pub fn Draw.enter_result(edit self, winner_name: Str, loser_name: Str, score: Str) -> Text {
+pub fn Draw.enter_result(edit self, winner_name: Str, loser_name: Str, score: Str) -> Report {
   spec before = old @store.pages.current
   claim identical(@roster, old @roster) and same_marks(@store.pages, old @store.pages)
   claim keeps_names(before, @store.pages.current, @roster.line_count)
   claim if fails { @store.pages.current == before }
-  claim if succeeds { result != "committed" }
   claim if succeeds {
     @roster.find(winner_name) is some(winner)
       and @roster.find(loser_name) is some(loser)
@@ -127,12 +126,11 @@ pub fn Draw.enter_result(edit self, winner_name: Str, loser_name: Str, score: St
 }
 
 // Withdraws a player, and says what came of it.
-pub fn Draw.withdraw(edit self, name: Str) -> Text {
+pub fn Draw.withdraw(edit self, name: Str) -> Report {
   spec before = old @store.pages.current
   claim identical(@roster, old @roster) and same_marks(@store.pages, old @store.pages)
   claim keeps_names(before, @store.pages.current, @roster.line_count)
   claim if fails { @store.pages.current == before }
-  claim if succeeds { result != "committed" }
   claim if succeeds {
     @roster.find(name) is some(player)
       and any at in 2..2 * @roster.line_count { is_waiting(before, at, player) }
@@ -171,12 +169,11 @@ fn Draw.check_nothing_rests_on(self, match_at: Size) {
 }
 
 // Replaces the result between two players, and says which matches that changed.
-pub fn Draw.correct(edit self, winner_name: Str, loser_name: Str, score: Str) -> Text {
+pub fn Draw.correct(edit self, winner_name: Str, loser_name: Str, score: Str) -> Report {
   spec before = old @store.pages.current
   claim identical(@roster, old @roster) and same_marks(@store.pages, old @store.pages)
   claim keeps_names(before, @store.pages.current, @roster.line_count)
   claim if fails { @store.pages.current == before }
-  claim if succeeds { result != "committed" }
   claim if succeeds {
     @roster.find(winner_name) is some(winner)
       and @roster.find(loser_name) is some(loser)
@@ -205,19 +202,18 @@ pub fn Draw.correct(edit self, winner_name: Str, loser_name: Str, score: Str) ->
     @check_nothing_rests_on(match_at)
     bracket.overturn(edit @store.pages, @roster.line_count, winner, loser, score)
   } else if not bracket.rescore(edit @store.pages, @roster.line_count, match_at, score) {
-    return "nothing to correct"
+    return wording.nothing_to("correct")
   }
 
   wording.describe_changes(@store.pages.current, @roster, earlier)
 }
 
 // Takes back the result between two players, and says which matches that changed.
-pub fn Draw.erase(edit self, first_name: Str, second_name: Str) -> Text {
+pub fn Draw.erase(edit self, first_name: Str, second_name: Str) -> Report {
   spec before = old @store.pages.current
   claim identical(@roster, old @roster) and same_marks(@store.pages, old @store.pages)
   claim keeps_names(before, @store.pages.current, @roster.line_count)
   claim if fails { @store.pages.current == before }
-  claim if succeeds { result != "committed" }
   claim if succeeds {
     @roster.find(first_name) is some(first)
       and @roster.find(second_name) is some(second)
@@ -241,12 +237,11 @@ pub fn Draw.erase(edit self, first_name: Str, second_name: Str) -> Text {
 }
 
 // Takes back a player's withdrawal, and says which matches that changed.
-pub fn Draw.reinstate(edit self, name: Str) -> Text {
+pub fn Draw.reinstate(edit self, name: Str) -> Report {
   spec before = old @store.pages.current
   claim identical(@roster, old @roster) and same_marks(@store.pages, old @store.pages)
   claim keeps_names(before, @store.pages.current, @roster.line_count)
   claim if fails { @store.pages.current == before }
-  claim if succeeds { result != "committed" }
   claim if succeeds {
     @roster.find(name) is some(player)
       and any at in 2..2 * @roster.line_count { withdrawn_at(before, at) == player }
@@ -271,7 +266,7 @@ pub fn Draw.reinstate(edit self, name: Str) -> Text {
 }
 
 // Gives a player the name that's typed, which is read as a line of the list is.
-pub fn Draw.rename(edit self, player_name: Str, typed: Str) -> Text {
+pub fn Draw.rename(edit self, player_name: Str, typed: Str) -> Report {
   spec before = old @store.pages.current
   spec names = old @roster.names
   spec wanted = rosters.read_line(typed)
@@ -280,10 +275,7 @@ pub fn Draw.rename(edit self, player_name: Str, typed: Str) -> Text {
     @store.pages.current == before and identical(@roster, old @roster)
   }
 
-  claim if succeeds {
-    result != "committed" and (old @roster).find(player_name) is not none
-  }
-
+  claim if succeeds { (old @roster).find(player_name) is not none }
   claim if (old @roster).find(player_name) is some(player) {
     if wanted == names[player] {
       succeeds and identical(self, old self)
@@ -308,7 +300,7 @@ pub fn Draw.rename(edit self, player_name: Str, typed: Str) -> Text {
 
   player = @player(player_name)
   (former, name) = (@roster.names[player], rosters.read_line(typed))
-  if name == former { return "nothing to rename" }
+  if name == former { return wording.nothing_to("rename") }
   if name.is_empty() { fail Refused { reason: "the new name is empty" } }
   if not rosters.is_printable(name) {
     fail Refused { reason: "the new name has a control character" }
@@ -321,7 +313,7 @@ pub fn Draw.rename(edit self, player_name: Str, typed: Str) -> Text {
 
   sheet.set_name(edit @store.pages, @roster.line_count, player, name)
   @renames.make(edit @roster, player, name)
-  "{former} is now {name}"
+  wording.describe_rename(former, name)
 }
 
 pub fn Draw.set_savepoint(edit self, name: Str) {

@@ -33,7 +33,7 @@ test "a journal that a crash left isn't applied to a backup that's copied over t
 // Makes the next commit fail just before it would have taken effect, and so leave its journal.
 fn interrupt_next_commit() { FileControl.remove_in.answer_next(:failed(:denied)) }
 
-fn commit_edit(folder: Path, change: fn(edit Draw) -> Text fails Refused) {
+fn commit_edit(folder: Path, change: fn(edit Draw) -> Report fails Refused) {
   var draw = Draw.open(folder)
   _ = change(edit draw)
   draw.commit()
@@ -142,7 +142,7 @@ table Twin | path: Path {
 // There are few, and some take back others, so that many commits leave the same entries.
 type Change = withdraw | reinstate | win | erase | other_win | long_score | rename | rename_back
 
-fn Draw.apply(edit self, change: Change) -> Text {
+fn Draw.apply(edit self, change: Change) -> Report {
   match change {
     :withdraw => @withdraw("Bo")
     :reinstate => @reinstate("Bo")

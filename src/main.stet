@@ -7,6 +7,7 @@ import ./page_file { Damaged }
 import ./roster { InvalidRoster }
 import ./session { Session }
 import ./store { Busy, Replaced, Store }
+import ./wording { Report }
 
 // Only the store changes files, and it isn't used again after a commit has failed.
 claim never uses files except [
@@ -41,13 +42,13 @@ type Command =
 fn print(text: Str) { io.write_stdout("{text}\n") }
 
 // Makes one edit in a transaction of its own, and reports it once it's safe.
-fn edit_once(folder: Path, change: fn(edit Draw) -> Text fails Refused) {
+fn edit_once(folder: Path, change: fn(edit Draw) -> Report fails Refused) {
   claim before print(_) { Store.commit returned _ }
 
   var opened = Draw.open(folder)
   outcome = change(edit opened)
   opened.commit()
-  print(outcome)
+  print(outcome.into_text())
 }
 
 // A person at a terminal can answer a refusal. A script can't, and might go on to commit an edit

@@ -5,7 +5,7 @@ import ./request { Edit, Request }
 import ./roster { is_printable }
 import ./seal { same_contents }
 import ./store { Store }
-import ./wording
+import ./wording { Report }
 
 const help = """
   result WINNER LOSER [SCORE]   enter a result
@@ -92,7 +92,7 @@ fn carry_out(edit draw: Draw, request: Request) -> Reply {
   }
 
   :say(match request {
-    :change(wanted) => make_edit(edit draw, wanted)
+    :change(wanted) => make_edit(edit draw, wanted).into_text()
     :savepoint(name) => set_savepoint(edit draw, name)
     :rollback_to(name) => roll_back_to(edit draw, name)
     :release(name) => release(edit draw, name)
@@ -107,7 +107,7 @@ fn carry_out(edit draw: Draw, request: Request) -> Reply {
   })
 }
 
-fn make_edit(edit draw: Draw, wanted: Edit) -> Text {
+fn make_edit(edit draw: Draw, wanted: Edit) -> Report {
   match wanted {
     :result(winner, loser, score) => draw.enter_result(winner, loser, score)
     :withdraw(player) => draw.withdraw(player)
@@ -120,7 +120,7 @@ fn make_edit(edit draw: Draw, wanted: Edit) -> Text {
 
 fn commit(edit draw: Draw) -> Text {
   draw.commit()
-  "committed"
+  wording.committed
 }
 
 fn set_savepoint(edit draw: Draw, name: Str) -> Text {

@@ -4,6 +4,17 @@ import ./pages { Page }
 import ./roster { Roster }
 import ./sheet { Entry, Place, Player, place }
 
+// A session's answer once its edits are stored. A script can rely on it, since no edit gives it.
+pub const committed = "committed"
+
+// What an edit says that it did, whatever the players' names and the scores are.
+pub type Report { text: Text }
+  claim @text != committed
+
+pub fn Report.into_text(take self) -> Text { take @text }
+
+pub fn nothing_to(verb: Str) -> Report { Report { text: "nothing to {verb}" } }
+
 table round_name(matches_in_round: Size) -> Text {
   1    => "final"
   2    => "semifinals"
@@ -59,15 +70,19 @@ pub fn describe_player(pages: [Page], roster: Roster, player: Player) -> Text {
 
 // Describes a match that an edit has touched, the walkovers that followed from it, and where that
 // leaves its winner.
-pub fn describe_outcome(pages: [Page], roster: Roster, match_at: Size) -> Text {
+pub fn describe_outcome(pages: [Page], roster: Roster, match_at: Size) -> Report {
   var text = describe_match(pages, roster, match_at), at = match_at / 2
-  winner = place(pages, match_at).entry() else return text
+  winner = place(pages, match_at).entry() else return Report { text }
   while at >= 1 and place(pages, at).has_playing(winner.player) {
     text.add("\n{describe_match(pages, roster, at)}")
     at /= 2
   }
 
-  "{text}\n{describe_player(pages, roster, winner.player)}"
+  Report { text: "{text}\n{describe_player(pages, roster, winner.player)}" }
+}
+
+pub fn describe_rename(former: Str, name: Str) -> Report {
+  Report { text: "{former} is now {name}" }
 }
 
 // Names an entry without its score, as in "Bo beat Ed in the final".
@@ -102,10 +117,7 @@ pub fn excerpt(pages: [Page], roster: Roster, match_at: Size) -> Excerpt {
 }
 
 // Lists what has changed since an excerpt was taken, earliest round first.
-pub fn describe_changes(pages: [Page], roster: Roster, earlier: Excerpt) -> Text {
-  // A session keeps that answer for a commit.
-  claim result != "committed"
-
+pub fn describe_changes(pages: [Page], roster: Roster, earlier: Excerpt) -> Report {
   var changes = List<Text>()
   for (match_at, was) in earlier.lines {
     now = describe_match(pages, roster, match_at)
@@ -117,7 +129,7 @@ pub fn describe_changes(pages: [Page], roster: Roster, earlier: Excerpt) -> Text
     changes.push("champion: {label(roster, earlier.champion)} -> {label(roster, champion)}")
   }
 
-  changes.join("\n")
+  Report { text: changes.join("\n") }
 }
 
 // Lists every match, a round at a time, from the top of the draw to the bottom.
