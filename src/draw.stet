@@ -34,6 +34,14 @@ pub type Draw {
   claim every depth, mark in @store.pages.marks {
     has_names(mark.snapshot, @roster.line_count, @renames.names_at(depth), @loaded)
   }
+  // The other methods edit matches. They leave the names and the savepoints alone, and change no
+  // page if they're refused.
+  claim every method except [rename, set_savepoint, release_after, roll_back_to, commit] {
+    identical(@roster, old @roster)
+      and keeps_names(old @store.pages.current, @store.pages.current, @roster.line_count)
+      and same_marks(@store.pages, old @store.pages)
+      and (succeeds or @store.pages.current == old @store.pages.current)
+  }
 
 pub fn create(folder: Path, roster: Roster) {
   // It never replaces a draw.
@@ -93,9 +101,6 @@ fn check_printable(score: Str) {
 // Enters a result, and says what came of it.
 pub fn Draw.enter_result(edit self, winner_name: Str, loser_name: Str, score: Str) -> Report {
   spec before = old @store.pages.current
-  claim identical(@roster, old @roster) and same_marks(@store.pages, old @store.pages)
-  claim keeps_names(before, @store.pages.current, @roster.line_count)
-  claim if fails { @store.pages.current == before }
   claim if succeeds {
     @roster.find(winner_name) is some(winner)
       and @roster.find(loser_name) is some(loser)
@@ -128,9 +133,6 @@ pub fn Draw.enter_result(edit self, winner_name: Str, loser_name: Str, score: St
 // Withdraws a player, and says what came of it.
 pub fn Draw.withdraw(edit self, name: Str) -> Report {
   spec before = old @store.pages.current
-  claim identical(@roster, old @roster) and same_marks(@store.pages, old @store.pages)
-  claim keeps_names(before, @store.pages.current, @roster.line_count)
-  claim if fails { @store.pages.current == before }
   claim if succeeds {
     @roster.find(name) is some(player)
       and any at in 2..2 * @roster.line_count { is_waiting(before, at, player) }
@@ -171,9 +173,6 @@ fn Draw.check_nothing_rests_on(self, match_at: Size) {
 // Replaces the result between two players, and says which matches that changed.
 pub fn Draw.correct(edit self, winner_name: Str, loser_name: Str, score: Str) -> Report {
   spec before = old @store.pages.current
-  claim identical(@roster, old @roster) and same_marks(@store.pages, old @store.pages)
-  claim keeps_names(before, @store.pages.current, @roster.line_count)
-  claim if fails { @store.pages.current == before }
   claim if succeeds {
     @roster.find(winner_name) is some(winner)
       and @roster.find(loser_name) is some(loser)
@@ -211,9 +210,6 @@ pub fn Draw.correct(edit self, winner_name: Str, loser_name: Str, score: Str) ->
 // Takes back the result between two players, and says which matches that changed.
 pub fn Draw.erase(edit self, first_name: Str, second_name: Str) -> Report {
   spec before = old @store.pages.current
-  claim identical(@roster, old @roster) and same_marks(@store.pages, old @store.pages)
-  claim keeps_names(before, @store.pages.current, @roster.line_count)
-  claim if fails { @store.pages.current == before }
   claim if succeeds {
     @roster.find(first_name) is some(first)
       and @roster.find(second_name) is some(second)
@@ -239,9 +235,6 @@ pub fn Draw.erase(edit self, first_name: Str, second_name: Str) -> Report {
 // Takes back a player's withdrawal, and says which matches that changed.
 pub fn Draw.reinstate(edit self, name: Str) -> Report {
   spec before = old @store.pages.current
-  claim identical(@roster, old @roster) and same_marks(@store.pages, old @store.pages)
-  claim keeps_names(before, @store.pages.current, @roster.line_count)
-  claim if fails { @store.pages.current == before }
   claim if succeeds {
     @roster.find(name) is some(player)
       and any at in 2..2 * @roster.line_count { withdrawn_at(before, at) == player }

@@ -142,16 +142,16 @@ table Twin | path: Path {
 // There are few, and some take back others, so that many commits leave the same entries.
 type Change = withdraw | reinstate | win | erase | other_win | long_score | rename | rename_back
 
-fn Draw.apply(edit self, change: Change) -> Report {
+fn apply(edit draw: Draw, change: Change) -> Report {
   match change {
-    :withdraw => @withdraw("Bo")
-    :reinstate => @reinstate("Bo")
-    :win => @enter_result("Ann", "Bo", "6-0 6-0")
-    :erase => @erase("Ann", "Bo")
-    :other_win => @enter_result("Di", "Cy", "7-6 7-6")
-    :long_score => @enter_result("Ann", "Bo", "6".repeat(5000))
-    :rename => @rename("Cy", "CY")
-    :rename_back => @rename("Cy", "Cy")
+    :withdraw => draw.withdraw("Bo")
+    :reinstate => draw.reinstate("Bo")
+    :win => draw.enter_result("Ann", "Bo", "6-0 6-0")
+    :erase => draw.erase("Ann", "Bo")
+    :other_win => draw.enter_result("Di", "Cy", "7-6 7-6")
+    :long_score => draw.enter_result("Ann", "Bo", "6".repeat(5000))
+    :rename => draw.rename("Cy", "CY")
+    :rename_back => draw.rename("Cy", "Cy")
   }
 }
 
@@ -184,7 +184,7 @@ fn make_history(steps: Steps) -> (List<Version>, Int) {
     match step {
       :commit(twin, change) => {
         var draw = Draw.open(twin.path)
-        _ = draw.apply(change) catch Refused(_) { continue }
+        _ = apply(edit draw, change) catch Refused(_) { continue }
         if not draw.store.pages.has_edits() { continue }
         draw.commit()
         latest[Int(twin)] = versions.size
@@ -206,7 +206,7 @@ test "of all the commits that any copy has made, a journal only goes back to the
   (versions, start) = make_history(steps)
   for change in Change.all {
     var draw = Draw.open("cup")
-    _ = draw.apply(change) catch Refused(_) { continue }
+    _ = apply(edit draw, change) catch Refused(_) { continue }
     if not draw.store.pages.has_edits() { continue }
     interrupt_next_commit()
     expect draw.commit() fails io.Error { .. }
