@@ -7,6 +7,7 @@ import ./sheet {
   Arrival, Entry, LineCount, Place, Player, first_text_page, has_any_text, has_text, keeps_texts,
   place, same_texts, set_place,
 }
+import ./spelling
 
 part corrections, proofs/bracket, proofs/retreat
 
@@ -154,7 +155,7 @@ fn check_scores(pages: [Page], line_count: LineCount) {
     entry = place(pages, match_at).entry() else continue
     if entry.text_at == 0 { continue }
     if not (sheet.text_at(pages, line_count, entry.text_at) is some(score)
-        and rosters.is_printable(score)) {
+        and spelling.is_printable(score)) {
       fail Damaged { problem: "a score can't be read" }
     }
   }

@@ -11,6 +11,7 @@ import ./seal { same_contents }
 import ./sheet { LineCount, Player, has_names, is_renaming, keeps_names }
 import ./store { Store, starts_from_file }
 import ./wording { Report }
+import ./spelling
 
 // The referee asked for something that can't be done, and nothing has changed.
 pub data Refused { reason: Text }
@@ -93,7 +94,7 @@ fn Draw.standing(self, player: Player) -> Text {
 }
 
 fn check_printable(score: Str) {
-  if not rosters.is_printable(score) {
+  if not spelling.is_printable(score) {
     fail Refused { reason: "the score has a control character" }
   }
 }
@@ -110,7 +111,7 @@ pub fn Draw.enter_result(edit self, winner_name: Str, loser_name: Str, score: St
   // No fair result is refused.
   claim if @roster.find(winner_name) is some(winner) and @roster.find(loser_name) is some(loser) {
     every at in 1..@roster.line_count {
-      if is_ready(before, at, winner, loser) and rosters.is_printable(score) { succeeds }
+      if is_ready(before, at, winner, loser) and spelling.is_printable(score) { succeeds }
     }
   }
 
@@ -183,7 +184,7 @@ pub fn Draw.correct(edit self, winner_name: Str, loser_name: Str, score: Str) ->
     every at in 1..@roster.line_count {
       if has_played(before, at, winner, loser) {
         succeeds
-            == (rosters.is_printable(score)
+            == (spelling.is_printable(score)
               and (player_at(before, at) == winner or not is_built_on(before, at)))
           and (fails
             or is_correction(before, @store.pages.current, @roster.line_count, at, winner, score))
@@ -275,7 +276,7 @@ pub fn Draw.rename(edit self, player_name: Str, typed: Str) -> Report {
     } else {
       succeeds
           == (not wanted.is_empty()
-            and rosters.is_printable(wanted)
+            and spelling.is_printable(wanted)
             and not rosters.is_bye(wanted)
             and is_free(names, wanted, but: player))
         and (fails
@@ -295,7 +296,7 @@ pub fn Draw.rename(edit self, player_name: Str, typed: Str) -> Report {
   (former, name) = (@roster.names[player], rosters.read_line(typed))
   if name == former { return wording.nothing_to("rename") }
   if name.is_empty() { fail Refused { reason: "the new name is empty" } }
-  if not rosters.is_printable(name) {
+  if not spelling.is_printable(name) {
     fail Refused { reason: "the new name has a control character" }
   }
 

@@ -3,6 +3,7 @@ import unicode
 import ./page_file { Damaged }
 import ./pages { Page, Pages, same_marks }
 import ./sheet { LineCount, Player }
+import ./spelling { is_plain, is_printable, make_plain, plain_key }
 
 // `names` has a name for each line, which is empty for a bye.
 pub type Roster {
@@ -21,7 +22,7 @@ pub type Roster {
   claim every line, name in @names {
     name.is_empty() or @players.get(unicode.name_key(name)) == u32(line)
   }
-  // `typographic` has the players whose key isn't plain, by its plain form. A key that's plain
+  // `typographic` has the players whose key isn't plain, by its plain key. A key that's plain
   // already is found in `players`, so a load spends no time on indexing it twice.
   claim is_typographic_index(@typographic, @names, @line_count)
   // A bye never meets a bye.
@@ -30,52 +31,6 @@ pub type Roster {
   }
 
 pub data InvalidRoster { problem: Text }
-
-// Whether a name or a score can be stored, and shown on a terminal.
-pub fn is_printable(text: Str) -> Bool {
-  // A line feed would end the text early in the pages.
-  claim if result { not text.bytes.has('\n') }
-
-  text.chars.all(char => not char.is_unsafe_to_print())
-}
-
-// Returns none for a character that's unseen.
-fn plain_char(char: Char) -> Char? {
-  match char {
-    '\u{ad}' | '\u{200b}'..='\u{200d}' | '\u{2060}' | '\u{feff}' => none
-    '\u{2bc}' | '\u{2018}' | '\u{2019}' => '\''
-    '\u{2010}' | '\u{2011}' | '\u{2013}' => '-'
-    else => if char.is_space() { ' ' } else { char }
-  }
-}
-
-fn is_plain(key: Str) -> Bool {
-  key.chars.all(char => plain_char(char) == char) and not key.contains("  ")
-}
-
-// Gives a text a keyboard's apostrophes and hyphens, one space for each gap, and nothing unseen.
-fn as_typed(text: Str) -> Text {
-  claim never panics
-  claim terminates
-  claim is_plain(result)
-
-  if is_plain(text) { return text }
-  var plain = ""
-  for char in text.chars {
-    next = plain_char(char) else continue
-    if next != ' ' or not plain.ends_with(" ") { plain.push_char(next) }
-  }
-
-  plain
-}
-
-// The key is made again, since an unseen character may have kept a space from being trimmed, or an
-// accent from its letter.
-fn plain_form(key: Str) -> Text {
-  claim if is_plain(key) { result == key }
-
-  if is_plain(key) { key } else { unicode.name_key(as_typed(key)) }
-}
 
 // Whether the index has just those of the first `count` lines that it should, each list in order.
 spec fn is_typographic_index(index: Map<Text, List<Player>>, names: [Text], count: Int) -> Bool {
@@ -87,14 +42,14 @@ spec fn is_typographic_index(index: Map<Text, List<Player>>, names: [Text], coun
         and (at == 0 or players[at - 1] < player)
         and not names[player].is_empty()
         and not is_plain(unicode.name_key(names[player]))
-        and plain_form(unicode.name_key(names[player])) == plain
+        and plain_key(unicode.name_key(names[player])) == plain
     }
   })
     and every line, name in names {
       line >= count
         or name.is_empty()
         or is_plain(unicode.name_key(name))
-        or (index.get(plain_form(unicode.name_key(name))) is some(players)
+        or (index.get(plain_key(unicode.name_key(name))) is some(players)
           and players.has(u32(line)))
     }
 }
@@ -143,7 +98,7 @@ fn Roster.of(take names: List<Text>, number_of: fn(Size) -> Int) -> Roster {
     }
 
     if not is_plain(key) {
-      typographic.get_or_insert(plain_form(key), []).push(u32(line))
+      typographic.get_or_insert(plain_key(key), []).push(u32(line))
     }
 
     players[key] = u32(line)
@@ -169,7 +124,7 @@ pub fn parse(list: Str) -> Roster {
 pub fn read_line(line: Str) -> Text {
   // A list that was joined from several files can have a byte-order mark from each.
   unmarked = line.replace("\u{feff}", "")
-  typed = as_typed(line)
+  typed = make_plain(line)
   seen = unicode.trim(typed)
   if seen.is_empty() or is_bye(seen) { seen } else { unicode.trim(unmarked) }
 }
@@ -191,7 +146,7 @@ pub spec fn Roster.is_named(self, player: Player, name: Str) -> Bool {
 spec fn Roster.is_like(self, player: Player, name: Str) -> Bool {
   @names.get(player) is some(own)
     and not own.is_empty()
-    and plain_form(unicode.name_key(own)) == plain_form(unicode.name_key(name))
+    and plain_key(unicode.name_key(own)) == plain_key(unicode.name_key(name))
 }
 
 spec fn Roster.is_only_one_like(self, player: Player, name: Str) -> Bool {
@@ -214,7 +169,7 @@ pub fn Roster.lookalikes(self, name: Str) -> List<Player> {
   claim every player: Player { result.has(player) == @is_like(player, name) }
   claim every at in 1..result.size { result[at - 1] < result[at] }
 
-  plain = plain_form(unicode.name_key(name))
+  plain = plain_key(unicode.name_key(name))
   var found = List<Player>()
   if @typographic.get(plain) is some(players) { found.extend(players) }
   if is_plain(plain) and @players.get(plain) is some(player) {
@@ -267,7 +222,7 @@ fn clear_name(edit index: Map<Text, List<Player>>, edit names: List<Text>, playe
   claim is_replacement(old names, names, player, "")
   claim is_typographic_index(index, names, names.size)
 
-  if edit index.get(plain_form(unicode.name_key(names[player]))) is some(alike) {
+  if edit index.get(plain_key(unicode.name_key(names[player]))) is some(alike) {
     remove_player(edit alike, player)
   }
 
@@ -287,7 +242,7 @@ fn fill_name(
 
   key = unicode.name_key(name)
   if not is_plain(key) {
-    insert_player(edit index.get_or_insert(plain_form(key), []), player)
+    insert_player(edit index.get_or_insert(plain_key(key), []), player)
   }
 
   names[player] = name

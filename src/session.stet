@@ -2,10 +2,10 @@
 import ./draw { Draw, Refused }
 import ./pages { Pages, lists_changes, same_marks }
 import ./request { Edit, Request }
-import ./roster { is_printable }
 import ./seal { same_contents }
 import ./store { Store }
 import ./wording { Report }
+import ./spelling
 
 const help = """
   result WINNER LOSER [SCORE]   enter a result
@@ -124,7 +124,7 @@ fn commit(edit draw: Draw) -> Text {
 }
 
 fn set_savepoint(edit draw: Draw, name: Str) -> Text {
-  if name.is_empty() or not is_printable(name) {
+  if name.is_empty() or not spelling.is_printable(name) {
     fail Refused { reason: "a savepoint needs a name that can be printed" }
   }
 
