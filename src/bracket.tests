@@ -1,6 +1,8 @@
+import ./player_list
+
 fn new_draw(list: Str) -> Pages {
   var pages = Pages([])
-  create(edit pages, rosters.parse(list))
+  create(edit pages, player_list.parse(list))
   pages
 }
 
@@ -71,7 +73,7 @@ test "any new draw loads, with the names that it was made from" (pairings: [Pair
   }
 
   list = lines.join("\n")
-  expect load(new_draw(list).current) == rosters.parse(list)
+  expect load(new_draw(list).current) == player_list.parse(list)
 }
 
 test "a line's latest name is loaded in place of the list's, and no score or withdrawal is lost" {

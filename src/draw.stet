@@ -6,12 +6,13 @@ import ./bracket {
 }
 import ./pages { Page, same_marks }
 import ./renames { Renames }
-import ./roster as rosters { Roster, is_free, is_replacement }
+import ./roster { Roster, is_free, is_replacement }
 import ./seal { same_contents }
 import ./sheet { LineCount, Player, has_names, is_renaming, keeps_names }
 import ./store { Store, starts_from_file }
 import ./wording { Report }
 import ./spelling
+import ./player_list
 
 // The referee asked for something that can't be done, and nothing has changed.
 pub data Refused { reason: Text }
@@ -263,7 +264,7 @@ pub fn Draw.reinstate(edit self, name: Str) -> Report {
 pub fn Draw.rename(edit self, player_name: Str, typed: Str) -> Report {
   spec before = old @store.pages.current
   spec names = old @roster.names
-  spec wanted = rosters.read_line(typed)
+  spec wanted = player_list.trim_line(typed)
   claim same_marks(@store.pages, old @store.pages)
   claim if fails {
     @store.pages.current == before and identical(@roster, old @roster)
@@ -277,7 +278,7 @@ pub fn Draw.rename(edit self, player_name: Str, typed: Str) -> Report {
       succeeds
           == (not wanted.is_empty()
             and spelling.is_printable(wanted)
-            and not rosters.is_bye(wanted)
+            and not player_list.is_bye(wanted)
             and is_free(names, wanted, but: player))
         and (fails
           or (is_replacement(names, @roster.names, player, wanted)
@@ -293,14 +294,14 @@ pub fn Draw.rename(edit self, player_name: Str, typed: Str) -> Report {
   claim every line, name in @roster.names { name.is_empty() == names[line].is_empty() }
 
   player = @player(player_name)
-  (former, name) = (@roster.names[player], rosters.read_line(typed))
+  (former, name) = (@roster.names[player], player_list.trim_line(typed))
   if name == former { return wording.nothing_to("rename") }
   if name.is_empty() { fail Refused { reason: "the new name is empty" } }
   if not spelling.is_printable(name) {
     fail Refused { reason: "the new name has a control character" }
   }
 
-  if rosters.is_bye(name) { fail Refused { reason: "nobody can be named bye" } }
+  if player_list.is_bye(name) { fail Refused { reason: "nobody can be named bye" } }
   if @roster.is_taken(name, but: player) {
     fail Refused { reason: "{name} is in the draw already" }
   }

@@ -1,5 +1,6 @@
 import system { FakeDisk }
 import ./page_file
+import ./player_list
 
 with Fs, Disk, FileInfo, FileControl = FakeDisk.new()
 
@@ -10,7 +11,7 @@ fn enter(folder: Path, winner: Str, loser: Str, score: Str) {
 }
 
 test "a journal that a crash left isn't applied to a backup that's copied over the draw" {
-  entrants = rosters.parse("Ann\nBo\nCy\nDi")
+  entrants = player_list.parse("Ann\nBo\nCy\nDi")
   create("backup", entrants)
   enter("backup", "Bo", "Ann", "7-5 7-5")
   create("cup", entrants)
@@ -39,7 +40,7 @@ fn commit_edit(folder: Path, change: fn(edit Draw) -> Report fails Refused) {
   draw.commit()
 }
 
-fn create_four(folder: Path) { create(folder, rosters.parse("Ann\nBo\nCy\nDi")) }
+fn create_four(folder: Path) { create(folder, player_list.parse("Ann\nBo\nCy\nDi")) }
 
 const foreign_journal = "the journal belongs to another copy of the draw"
 
@@ -279,7 +280,7 @@ test "a name means its own player, or else the only one like it, and is never a 
     }
   }
 
-  create("cup", rosters.parse(names.join("\n")))
+  create("cup", player_list.parse(names.join("\n")))
   draw = Draw.open("cup")
   expect draw.roster.names == names
   for line, name in names { expect draw.player(name) == line }

@@ -8,6 +8,7 @@ import ./roster { InvalidRoster }
 import ./session { Session }
 import ./store { Busy, Replaced, Store }
 import ./wording { Report }
+import ./player_list
 
 // Only the store changes files, and it isn't used again after a commit has failed.
 claim never uses files except [
@@ -91,7 +92,7 @@ fn run(folder: Path, command: Command) {
   match command {
     :new => {
       list = io.read_stdin().into_text() else fail InvalidRoster { problem: "the list isn't UTF-8" }
-      entrants = roster.parse(list)
+      entrants = player_list.parse(list)
       draw.create(folder, entrants)
       print("made a draw of {entrants.line_count} lines")
     }

@@ -3,7 +3,7 @@ import unicode
 import ./page_file { Damaged }
 import ./pages { Page, Pages, same_marks }
 import ./sheet { LineCount, Player }
-import ./spelling { is_plain, is_printable, make_plain, plain_key }
+import ./spelling { is_plain, is_printable, plain_key }
 
 // `names` has a name for each line, which is empty for a bye.
 pub type Roster {
@@ -55,7 +55,7 @@ spec fn is_typographic_index(index: Map<Text, List<Player>>, names: [Text], coun
 }
 
 // `number_of` says what a refusal should call each line of the draw.
-fn Roster.of(take names: List<Text>, number_of: fn(Size) -> Int) -> Roster {
+pub fn Roster.of(take names: List<Text>, number_of: fn(Size) -> Int) -> Roster {
   claim if succeeds {
     result.line_count == old names.size and result.names == old names
   }
@@ -105,34 +105,6 @@ fn Roster.of(take names: List<Text>, number_of: fn(Size) -> Int) -> Roster {
   }
 
   Roster { line_count, names, players, typographic }
-}
-
-// Reads a list that has a name, or the word bye, on each line that isn't blank.
-pub fn parse(list: Str) -> Roster {
-  var names = List<Text>(), numbers = List<Int>()
-  for index, line in list.lines() {
-    name = read_line(line)
-    if name.is_empty() { continue }
-    names.push(stored_name(name))
-    numbers.push(index + 1)
-  }
-
-  Roster.of(names, line => numbers[line])
-}
-
-// Takes the padding off a line of the list. One that looks blank, or like a bye, is read as that.
-pub fn read_line(line: Str) -> Text {
-  // A list that was joined from several files can have a byte-order mark from each.
-  unmarked = line.replace("\u{feff}", "")
-  typed = make_plain(line)
-  seen = unicode.trim(typed)
-  if seen.is_empty() or is_bye(seen) { seen } else { unicode.trim(unmarked) }
-}
-
-pub fn is_bye(line: Str) -> Bool { line.equals_no_case_ascii("bye") }
-
-fn stored_name(line: Str) -> Text {
-  if is_bye(line) { "" } else { line }
 }
 
 // Whether this is the player's name, whatever its case, and however its accents were typed.

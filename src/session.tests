@@ -4,7 +4,7 @@
 import random
 import system { FakeDisk }
 import ./draw as draws
-import ./roster
+import ./player_list
 
 with Fs, Disk, FileInfo, FileControl = FakeDisk.new()
 
@@ -320,7 +320,7 @@ fn create_draw(edit rng: random.Rng, line_count: Int) -> List<Text> {
     if line_count > 2 and rng.below(4) == 0 { lines[top + rng.below(2)] = "bye" }
   }
 
-  draws.create("cup", roster.parse(lines.join("\n")))
+  draws.create("cup", player_list.parse(lines.join("\n")))
   lines
 }
 
@@ -409,7 +409,7 @@ test "taking back what a refusal lists, in that order, clears the way" (seed: u6
 }
 
 test "a rollback that isn't UTF-8 holds back one commit too" {
-  draws.create("cup", roster.parse("Ann\nBo"))
+  draws.create("cup", player_list.parse("Ann\nBo"))
   var opened = Session.open("cup")
   expect opened.answer(concat(["rollback to ", [0xff]])) fails Refused {
     reason: "the line isn't UTF-8",
@@ -476,7 +476,7 @@ test "whatever follows the names is stored as typed, but for spacing and one pai
   middle: List<Symbol>,
 ) {
   name = `O'Neil "Red" Jr`
-  draws.create("cup", roster.parse("Ann\n{name}"))
+  draws.create("cup", player_list.parse("Ann\n{name}"))
   var draw = Draw.open("cup")
 
   // Both ends are often the same, so that many scores are enclosed.
