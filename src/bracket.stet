@@ -2,7 +2,8 @@
 // of their own, so going back to a savepoint undoes all that they did.
 import ./page_file { Damaged }
 import ./pages { Page, Pages, same_marks }
-import ./roster as rosters { Roster }
+import ./roster { Roster }
+import ./roster_pages
 import ./sheet {
   Arrival, Entry, LineCount, Place, Player, first_text_page, has_any_text, has_text, keeps_texts,
   place, same_texts, set_place,
@@ -93,7 +94,7 @@ pub fn create(edit pages: Pages, roster: Roster) {
 
   claim is_sound(pages.current, roster.line_count) by { new_draw_is_sound(pages.current, roster) }
 
-  roster.write(edit pages)
+  roster_pages.write(edit pages, roster)
   for line, name in roster.names {
     invariant every other in 1..2 * roster.line_count {
       place(pages.current, other) == first_occupant(roster, line, other)
@@ -120,7 +121,7 @@ pub fn load(pages: [Page]) -> Roster {
     sheet.has_names(pages, result.line_count, result.names, result.names)
   }
 
-  roster = rosters.read(pages)
+  roster = roster_pages.read(pages)
   check_lines(pages, roster)
   check_scores(pages, roster.line_count)
   for match_at in 1..roster.line_count {
