@@ -1,5 +1,6 @@
 // Who is on each line of the draw. The lines are fixed when it's made, but a name can be replaced.
 import unicode
+import ./lookalike_index { LookalikeIndex, insert_player }
 import ./sheet { LineCount, Player }
 import ./spelling { is_plain, is_printable, plain_key }
 
@@ -8,7 +9,7 @@ pub type Roster {
   pub readonly line_count: LineCount,
   pub readonly names: List<Text>,
   players: Map<Text, Player>,
-  typographic: Map<Text, List<Player>>,
+  index: LookalikeIndex,
 }
   claim @names.size == @line_count and @line_count % 2 == 0
   // `players` has each line that isn't a bye, by the key of its name.
@@ -20,37 +21,13 @@ pub type Roster {
   claim every line, name in @names {
     name.is_empty() or @players.get(unicode.name_key(name)) == u32(line)
   }
-  // `typographic` has the players whose key isn't plain, by its plain key. A key that's plain
-  // already is found in `players`, so a load spends no time on indexing it twice.
-  claim is_typographic_index(@typographic, @names, @line_count)
+  claim @index.covers(@names, @line_count)
   // A bye never meets a bye.
   claim every pair in 0..@line_count / 2 {
     not @names[2 * pair].is_empty() or not @names[2 * pair + 1].is_empty()
   }
 
 pub data InvalidRoster { problem: Text }
-
-// Whether the index has just those of the first `count` lines that it should, each list in order.
-spec fn is_typographic_index(index: Map<Text, List<Player>>, names: [Text], count: Int) -> Bool {
-  opaque
-
-  (every plain, players in index {
-    every at, player in players {
-      player < count <= names.size
-        and (at == 0 or players[at - 1] < player)
-        and not names[player].is_empty()
-        and not is_plain(unicode.name_key(names[player]))
-        and plain_key(unicode.name_key(names[player])) == plain
-    }
-  })
-    and every line, name in names {
-      line >= count
-        or name.is_empty()
-        or is_plain(unicode.name_key(name))
-        or (index.get(plain_key(unicode.name_key(name))) is some(players)
-          and players.has(u32(line)))
-    }
-}
 
 // `number_of` says what a refusal should call each line of the draw.
 pub fn Roster.of(take names: List<Text>, number_of: fn(Size) -> Int) -> Roster {
@@ -69,9 +46,9 @@ pub fn Roster.of(take names: List<Text>, number_of: fn(Size) -> Int) -> Roster {
   }
 
   line_count = LineCount.of(names.size) else fail InvalidRoster { problem: "too many lines" }
-  var players = Map<Text, Player>(), typographic = Map<Text, List<Player>>()
+  var players = Map<Text, Player>(), index = LookalikeIndex()
   for line, name in names {
-    invariant is_typographic_index(typographic, names, line)
+    invariant index.covers(names, line)
     invariant every pair in 0..line / 2 {
       not names[2 * pair].is_empty() or not names[2 * pair + 1].is_empty()
     }
@@ -95,14 +72,11 @@ pub fn Roster.of(take names: List<Text>, number_of: fn(Size) -> Int) -> Roster {
       fail InvalidRoster { problem: "{name} is in the draw twice" }
     }
 
-    if not is_plain(key) {
-      typographic.get_or_insert(plain_key(key), []).push(u32(line))
-    }
-
+    index.add(key, u32(line))
     players[key] = u32(line)
   }
 
-  Roster { line_count, names, players, typographic }
+  Roster { line_count, names, players, index }
 }
 
 // Whether this is the player's name, whatever its case, and however its accents were typed.
@@ -140,11 +114,10 @@ pub fn Roster.lookalikes(self, name: Str) -> List<Player> {
   claim every at in 1..result.size { result[at - 1] < result[at] }
 
   plain = plain_key(unicode.name_key(name))
-  var found = List<Player>()
-  if @typographic.get(plain) is some(players) { found.extend(players) }
-  if is_plain(plain) and @players.get(plain) is some(player) {
-    found.insert(found.partition_point(other => other < player), player)
-  }
+  var found = @index.find(plain)
+
+  // The index leaves out a player whose own key is plain.
+  if is_plain(plain) and @players.get(plain) is some(player) { insert_player(edit found, player) }
 
   found
 }
@@ -179,65 +152,10 @@ pub fn Roster.rename(edit self, player: Player, name: Str) {
   proved require is_free(@names, name, but: player)
   claim is_replacement(old @names, @names, player, name)
 
-  @players.swap_remove(unicode.name_key(@names[player]))
-  clear_name(edit @typographic, edit @names, player)
-  fill_name(edit @typographic, edit @names, player, name)
-  @players[unicode.name_key(name)] = player
-}
-
-// Takes a player's name off its line, and out of the typographic index.
-fn clear_name(edit index: Map<Text, List<Player>>, edit names: List<Text>, player: Player) {
-  require player < names.size
-  proved require is_typographic_index(index, names, names.size)
-  claim is_replacement(old names, names, player, "")
-  claim is_typographic_index(index, names, names.size)
-
-  if edit index.get(plain_key(unicode.name_key(names[player]))) is some(alike) {
-    remove_player(edit alike, player)
-  }
-
-  names[player] = ""
-}
-
-fn fill_name(
-  edit index: Map<Text, List<Player>>,
-  edit names: List<Text>,
-  player: Player,
-  name: Str,
-) {
-  require player < names.size, names[player].is_empty(), not name.is_empty()
-  proved require is_typographic_index(index, names, names.size)
-  claim is_replacement(old names, names, player, name)
-  claim is_typographic_index(index, names, names.size)
-
-  key = unicode.name_key(name)
-  if not is_plain(key) {
-    insert_player(edit index.get_or_insert(plain_key(key), []), player)
-  }
-
-  names[player] = name
-}
-
-spec fn is_in_order(players: [Player]) -> Bool {
-  every at in 1..players.size { players[at - 1] < players[at] }
-}
-
-fn remove_player(edit players: List<Player>, player: Player) {
-  proved require is_in_order(players)
-  claim is_in_order(players)
-  claim every other: Player {
-    players.has(other) == (other != player and (old players).has(other))
-  }
-
-  players.retain(other => other != player)
-}
-
-fn insert_player(edit players: List<Player>, player: Player) {
-  proved require is_in_order(players) and not players.has(player)
-  claim is_in_order(players)
-  claim every other: Player {
-    players.has(other) == (other == player or (old players).has(other))
-  }
-
-  players.insert(players.partition_point(other => other < player), player)
+  (former_key, key) = (unicode.name_key(@names[player]), unicode.name_key(name))
+  @players.swap_remove(former_key)
+  @index.remove(former_key, player)
+  @names[player] = name
+  @index.add(key, player)
+  @players[key] = player
 }
