@@ -4,6 +4,11 @@
 // `pages`, and removes the journal, which is the moment when it takes effect. Whoever finds a
 // journal puts those contents back. That can be repeated, so a crash during it does no harm.
 //
+// Each commit also renews the seal in page 0 (see seal.stet). Its digest shows whether all the
+// pages are one commit's. Its stamp makes page 0 unlike any other commit's, so recovery can tell
+// its own file from another copy, and leaves that alone. A file from an older build is unsealed,
+// and has other checksums, so the journal records the format in which to put the pages back.
+//
 // There are two locks. An editor holds the folder's for as long as it runs. The page file's is held
 // only to load or to commit, so others can read while a transaction is open.
 import io
@@ -228,7 +233,7 @@ pub fn Store.commit(edit self) {
   claim if succeeds { write_changes returned _ or @pages.current == old @stored }
 
   // Edits only go to the folder that has the store's name as the commit begins.
-  claim before write_changes(folder, _, _) { is_seen_at(old @path, folder) }
+  claim before write_changes(folder, _, _, _) { is_seen_at(old @path, folder) }
   claim @path.bytes == old @path.bytes
 
   // No lock stops a copy from being put in the file's place, and a page only makes sense among
@@ -252,18 +257,22 @@ pub fn Store.commit(edit self) {
   }
 
   // The pages that it leaves have a seal, and match it.
-  claim before write_changes(_, _, current) { format_of(current) is :sealed and is_intact(current) }
+  claim before write_changes(_, _, _, current) {
+    format_of(current) is :sealed and is_intact(current)
+  }
 
-  // What goes into the journal leads back to the last commit.
-  claim before write_changes(_, undo, current) {
-    same_contents(current, old @pages.current) and undoes(undo, current, old @stored)
+  // What goes into the journal leads back to the last commit, in the format that it had.
+  claim before write_changes(_, undo, format, current) {
+    same_contents(current, old @pages.current)
+      and undoes(undo, current, old @stored)
+      and format == format_of(old @stored)
   }
 
   if @pages.has_edits() {
     seal.renew(edit @pages, @format)
     undo = @pages.prepare_commit()
     if not leads_to(@path, @folder) { fail Replaced {} }
-    write_changes(@folder, undo, @pages.current)
+    write_changes(@folder, undo, @format, @pages.current)
     @format = :sealed
   }
 
@@ -276,14 +285,12 @@ spec fn is_due(undo: Undo, number: Size) -> Bool {
   undo.originals.has(number) or number >= undo.page_count
 }
 
-fn write_changes(folder: io.Folder, undo: Undo, current: [Page]) {
+// `format` is the one that the file has now. It's always left sealed.
+fn write_changes(folder: io.Folder, undo: Undo, format: Format, current: [Page]) {
   // A page is only overwritten once a saved journal can put it back, or cut it off.
   claim before write_page(_, number, page, used) {
     (any io.Folder.save(_, name, saved, _, durable) returned _ {
-      name == "journal"
-        and durable
-        and last read_pages returned found
-        and saved == journal.encode(undo, format_of(found), current)
+      name == "journal" and durable and saved == journal.encode(undo, format, current)
     })
       and is_due(undo, number)
       and page == current[number]
@@ -315,9 +322,8 @@ fn write_changes(folder: io.Folder, undo: Undo, current: [Page]) {
   }
 
   file = lock_to_write(folder)
-  found = read_pages(file)
-  if not undo.leads_back(current, found) { fail Replaced {} }
-  folder.save("journal", journal.encode(undo, format_of(found), current))
+  if not undo.leads_back(current, read_pages(file)) { fail Replaced {} }
+  folder.save("journal", journal.encode(undo, format, current))
   for number, _ in undo.originals { write_page(file, number, current[number], :sealed) }
 
   for number in undo.page_count..current.size {
