@@ -1,12 +1,12 @@
 // Each commit puts a seal at the end of page 0. Earlier builds left zeros there. A seal has:
-// - a mark
+// - a tag, which is one byte that shows that there is a seal
 // - a random stamp, so that no two commits leave the same page 0, even if they make the same
 //   entries. That's how a journal knows its own file.
 // - a digest of all the other pages, so that they can't be mixed with another commit's
 import crc
 import ./pages { Page, Pages, page_capacity, same_marks }
 
-const mark: u8 = 'S'
+const tag: u8 = 'S'
 const stamp_size = 16
 const digest_at = page_capacity - 8
 const stamp_at = digest_at - stamp_size
@@ -17,7 +17,7 @@ pub const seal_at = stamp_at - 1
 pub type Format = unsealed | sealed
 
 pub fn format_of(pages: [Page]) -> Format {
-  if not pages.is_empty() and pages[0][seal_at] == mark { :sealed } else { :unsealed }
+  if not pages.is_empty() and pages[0][seal_at] == tag { :sealed } else { :unsealed }
 }
 
 fn digest(pages: [Page]) -> u64 {
@@ -37,7 +37,7 @@ pub fn sealed_header(pages: [Page]) -> Page {
   claim result[..seal_at] == pages[0][..seal_at]
 
   var header = copy pages[0]
-  header[seal_at] = mark
+  header[seal_at] = tag
   header[stamp_at..digest_at].copy_from(Random.bytes(stamp_size))
   header.store_le64(digest_at, digest(pages[1..]))
   header

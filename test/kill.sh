@@ -2,6 +2,11 @@
 # Kills the built program in the middle of real commits, and of the recoveries after them.
 set -eu
 
+# The layout is spelled out here, so that it doesn't follow a change to the code. Page 0 ends with
+# the seal (a tag of 1 byte, a stamp of 16 and a digest of 8), and then a checksum of 4 bytes.
+page_size=4096
+seal_at=4067
+
 seq -f 'P%g' 1 4096 | "$PROGRAM" start new > /dev/null
 
 # Each transaction decides two matches that are on different pages, and undoes a withdrawal.
@@ -41,8 +46,8 @@ for round in $(seq 10 49); do
   head -n $((stored * 6)) script | "$PROGRAM" expected session > /dev/null
 
   # The two differ just in the seal at the end of page 0, and so in that page's checksum.
-  cmp -n 4067 cup/pages expected/pages
-  cmp -i 4096 cup/pages expected/pages
+  cmp -n $seal_at cup/pages expected/pages
+  cmp -i $page_size cup/pages expected/pages
   [ ! -e cup/journal ]
 done
 

@@ -9,6 +9,13 @@ import ./helpers {
   with_draw,
 }
 
+// Where things start in the page file. Page 0 ends with the seal's stamp and digest, and then its
+// own checksum. These are spelled out, so that they don't follow a change to the code.
+const stamp_at = 4068
+const digest_at = 4084
+const checksum_at = 4092
+const page_1_at = 4096
+
 // The claims read a sheet with the code's own layout, so they'd all hold if that changed. The draws
 // that people have already made would not.
 test "the layout of the page file stays the same" with scenarios {
@@ -23,7 +30,8 @@ test "the layout of the page file stays the same" with scenarios {
 
     // This leaves out just the seal's random stamp, and the checksum that depends on it.
     file = stored_pages()
-    expect codec.hex(sha256.sha256(concat([file[..4068], file[4084..4092], file[4096..]])))
+    repeatable = concat([file[..stamp_at], file[digest_at..checksum_at], file[page_1_at..]])
+    expect codec.hex(sha256.sha256(repeatable))
       == "e2b0255e7fa4b9e823402437d7263ad5b2fe926ded1e2728c0955760349e8d2e"
   })
 }
