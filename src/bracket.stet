@@ -154,8 +154,8 @@ fn check_lines(pages: [Page], roster: Roster) {
 fn check_scores(pages: [Page], line_count: LineCount) {
   for match_at in 1..line_count {
     entry = place(pages, match_at).entry() else continue
-    if entry.text_at == 0 { continue }
-    if not (sheet.text_at(pages, line_count, entry.text_at) is some(score)
+    if entry.text_position == 0 { continue }
+    if not (sheet.text_at(pages, line_count, entry.text_position) is some(score)
         and spelling.is_printable(score)) {
       fail Damaged { problem: "a score can't be read" }
     }
@@ -255,14 +255,15 @@ spec fn has_advanced(pages: [Page], match_at: Size, player: Player, arrival: Arr
 
 // Whether the winner of this match has this score, where "" is none.
 spec fn has_score(pages: [Page], line_count: LineCount, match_at: Size, score: Str) -> Bool {
-  place(pages, match_at) is :playing(entry) and is_score(pages, line_count, entry.text_at, score)
+  place(pages, match_at) is :playing(entry)
+    and is_score(pages, line_count, entry.text_position, score)
 }
 
-spec fn is_score(pages: [Page], line_count: LineCount, score_at: u64, score: Str) -> Bool {
+spec fn is_score(pages: [Page], line_count: LineCount, score_position: u64, score: Str) -> Bool {
   if score.is_empty() {
-    score_at == 0
+    score_position == 0
   } else {
-    score_at != 0 and has_text(pages, line_count, score_at, score)
+    score_position != 0 and has_text(pages, line_count, score_position, score)
   }
 }
 
@@ -392,7 +393,7 @@ fn have_met(pages: [Page], match_at: Size, first: Player, second: Player) -> Boo
       or (top.has_playing(second) and bottom.has_playing(first)))
 }
 
-// Stores a score, if there is one, and returns the `text_at` of an Entry that has it.
+// Stores a score, if there is one, and returns the `text_position` of an Entry that has it.
 fn add_score(edit pages: Pages, line_count: LineCount, score: Str) -> u64 {
   require first_text_page(line_count) < pages.current.size
 
@@ -437,7 +438,11 @@ pub fn record_result(
   if not have_met(pages.current, match_at, winner, loser) { return false }
   if place(pages.current, match_at) is not :open { return false }
 
-  entry = Entry { player: winner, arrival: :win, text_at: add_score(edit pages, line_count, score) }
+  entry = Entry {
+    player: winner,
+    arrival: :win,
+    text_position: add_score(edit pages, line_count, score),
+  }
 
   advance(edit pages, line_count, match_at, entry)
   true

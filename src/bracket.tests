@@ -46,7 +46,7 @@ test "stored names that no list could have given are reported" {
 
 test "a score that isn't among the texts is reported" {
   var pages = new_draw("Ann\nBo")
-  set_place(edit pages, 2, 1, :playing(Entry { player: 0, arrival: :win, text_at: 100 }))
+  set_place(edit pages, 2, 1, :playing(Entry { player: 0, arrival: :win, text_position: 100 }))
   expect load(pages.current) fails Damaged { problem: "a score can't be read" }
 }
 
@@ -92,7 +92,7 @@ test "a line's latest name is loaded in place of the list's, and no score or wit
   for at in 1..4 { expect place(pages.current, at) == place(before, at) }
   expect place(pages.current, 6) is :withdrawn(_)
   expect place(pages.current, 2) is :playing(entry)
-    and sheet.text_at(pages.current, 4, entry.text_at) == "6-4 Bo retired"
+    and sheet.text_at(pages.current, 4, entry.text_position) == "6-4 Bo retired"
 }
 
 test "a new name that no rename could have given is reported" {
@@ -108,6 +108,6 @@ test "a new name that no rename could have given is reported" {
 
 test "a new name that isn't among the texts is reported" {
   var pages = new_draw("Ann\nBo")
-  set_place(edit pages, 2, 3, :playing(Entry { player: 1, arrival: :drawn, text_at: 100 }))
+  set_place(edit pages, 2, 3, :playing(Entry { player: 1, arrival: :drawn, text_position: 100 }))
   expect load(pages.current) fails Damaged { problem: "line 2 has no name" }
 }

@@ -89,7 +89,7 @@ pub spec fn has_result(
 ) -> Bool {
   result_at(pages, match_at) is some(entry)
     and entry.player == winner
-    and is_score(pages, line_count, entry.text_at, score)
+    and is_score(pages, line_count, entry.text_position, score)
 }
 
 // Whether `after` is `before` without the withdrawal at `own`, and its match is undecided.
@@ -241,13 +241,14 @@ pub fn rescore(edit pages: Pages, line_count: LineCount, match_at: Size, score: 
   occupant = place(pages.current, match_at)
   entry = occupant.entry() else panic("the match has a result")
   is_stored = if score.is_empty() {
-    entry.text_at == 0
+    entry.text_position == 0
   } else {
-    entry.text_at != 0 and sheet.text_at(pages.current, line_count, entry.text_at) == score
+    entry.text_position != 0
+      and sheet.text_at(pages.current, line_count, entry.text_position) == score
   }
 
   if is_stored { return false }
-  scored = Entry { ..entry, text_at: add_score(edit pages, line_count, score) }
+  scored = Entry { ..entry, text_position: add_score(edit pages, line_count, score) }
 
   // The winner may have withdrawn from the next round.
   set_place(edit pages, line_count, match_at, occupant.with_entry(scored))

@@ -29,8 +29,10 @@ pub fn read(pages: [Page]) -> Roster {
 
     listed = read_name(pages, line_count, line, position)
     position += u64(listed.size + 1)
-    new_at = sheet.new_name_at(pages, line_count, line)
-    names.push(if new_at == 0 { listed } else { read_name(pages, line_count, line, new_at) })
+    new_position = sheet.new_name_position(pages, line_count, line)
+    names.push(
+      if new_position == 0 { listed } else { read_name(pages, line_count, line, new_position) }
+    )
   }
 
   Roster.of(names, line => line + 1) catch e { fail Damaged { problem: e.problem } }

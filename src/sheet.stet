@@ -22,9 +22,9 @@ pub type LineCount = Int where 2 <= it <= 1 << 32
 // How a player came to a place.
 pub type Arrival = drawn | win | walkover | bye
 
-// `text_at` is the position of a win's score, or on a line of the draw, of the name that replaces
-// the list's. It's 0, where the list's first name is, if there's none.
-pub data Entry { player: Player, arrival: Arrival, text_at: u64 = 0 }
+// `text_position` is the position of a win's score, or on a line of the draw, of the name that
+// replaces the list's. It's 0, where the list's first name is, if there's none.
+pub data Entry { player: Player, arrival: Arrival, text_position: u64 = 0 }
 
 pub type Place = open | bye | playing(Entry) | withdrawn(Entry)
 
@@ -61,8 +61,8 @@ fn encode_place(place: Place) -> (u64, u64) {
   match place {
     :open => (0, 0)
     :bye => (1, 0)
-    :playing(entry) => (2 + entry_bits(entry), entry.text_at)
-    :withdrawn(entry) => (3 + entry_bits(entry), entry.text_at)
+    :playing(entry) => (2 + entry_bits(entry), entry.text_position)
+    :withdrawn(entry) => (3 + entry_bits(entry), entry.text_position)
   }
 }
 
@@ -70,7 +70,7 @@ fn entry_bits(entry: Entry) -> u64 { u64(entry.player) * 16 + u64(Int(entry.arri
 
 fn decode_place(bits: u64, position: u64) -> Place {
   arrival = Arrival.all[Int(bits / 4 % 4)]
-  entry = Entry { player: u32.wrap(bits / 16), arrival, text_at: position }
+  entry = Entry { player: u32.wrap(bits / 16), arrival, text_position: position }
   match bits % 4 {
     0 => :open
     1 => :bye
@@ -87,8 +87,8 @@ pub fn place(pages: [Page], at: Size) -> Place {
 }
 
 // The position of the name that replaces the list's on this line, or 0.
-pub fn new_name_at(pages: [Page], line_count: LineCount, line: Size) -> u64 {
-  place(pages, line_count + line).entry()?.text_at else 0
+pub fn new_name_position(pages: [Page], line_count: LineCount, line: Size) -> u64 {
+  place(pages, line_count + line).entry()?.text_position else 0
 }
 
 // Whether the header and the pages of text are just as they were.
@@ -196,7 +196,7 @@ pub spec fn has_name(
   name: Str,
   listed: Str,
 ) -> Bool {
-  position = new_name_at(pages, line_count, line)
+  position = new_name_position(pages, line_count, line)
   if position == 0 { name == listed } else { has_text(pages, line_count, position, name) }
 }
 
@@ -212,7 +212,7 @@ pub spec fn has_names(pages: [Page], line_count: LineCount, names: [Text], liste
 // Whether every line's name is where it was, and no text has changed.
 pub spec fn keeps_names(before: [Page], after: [Page], line_count: LineCount) -> Bool {
   keeps_texts(before, after, line_count) and every line in 0..line_count {
-    new_name_at(after, line_count, line) == new_name_at(before, line_count, line)
+    new_name_position(after, line_count, line) == new_name_position(before, line_count, line)
   }
 }
 
@@ -225,13 +225,14 @@ pub spec fn is_renaming(
   name: Str,
 ) -> Bool {
   own = line_count + player
-  position = new_name_at(after, line_count, player)
+  position = new_name_position(after, line_count, player)
   position != 0
     and has_text(after, line_count, position, name)
     and match place(before, own) {
       :open | :bye => false
-      :playing(entry) => place(after, own) == :playing(Entry { ..entry, text_at: position })
-      :withdrawn(entry) => place(after, own) == :withdrawn(Entry { ..entry, text_at: position })
+      :playing(entry) => place(after, own) == :playing(Entry { ..entry, text_position: position })
+      :withdrawn(entry) =>
+        place(after, own) == :withdrawn(Entry { ..entry, text_position: position })
     }
     and (every at in 1..2 * line_count { at == own or place(after, at) == place(before, at) })
     and keeps_texts(before, after, line_count)
@@ -284,7 +285,7 @@ pub fn set_name(edit pages: Pages, line_count: LineCount, player: Player, name: 
 
   occupant = place(pages.current, line_count + player)
   entry = occupant.entry() else panic("a player's line has an entry")
-  named = Entry { ..entry, text_at: u64(add_text(edit pages, line_count, name)) }
+  named = Entry { ..entry, text_position: u64(add_text(edit pages, line_count, name)) }
   set_place(edit pages, line_count, line_count + player, occupant.with_entry(named))
 }
 

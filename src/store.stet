@@ -216,7 +216,7 @@ spec fn is_seen_at(path: Path, folder: io.Folder) -> Bool {
     and named.is_same_file(opened))
 }
 
-fn leads_to(path: Path, folder: io.Folder) -> Bool {
+fn is_name_of(path: Path, folder: io.Folder) -> Bool {
   // A path that was opened can only turn invalid by running into a loop of links.
   found = io.stat(path) catch io.Error { reason: :invalid, .. } { none }
   found is some(named) and folder.stat() is some(opened) and named.is_same_file(opened)
@@ -271,7 +271,7 @@ pub fn Store.commit(edit self) {
   if @pages.has_edits() {
     seal.renew(edit @pages, @format)
     undo = @pages.prepare_commit()
-    if not leads_to(@path, @folder) { fail Replaced {} }
+    if not is_name_of(@path, @folder) { fail Replaced {} }
     write_changes(@folder, undo, @format, @pages.current)
     @format = :sealed
   }

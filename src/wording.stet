@@ -48,8 +48,8 @@ fn describe_match(pages: [Page], roster: Roster, match_at: Size) -> Text {
 }
 
 fn score_suffix(pages: [Page], roster: Roster, winner: Entry) -> Text {
-  if winner.text_at == 0 { return "" }
-  score = sheet.text_at(pages, roster.line_count, winner.text_at)
+  if winner.text_position == 0 { return "" }
+  score = sheet.text_at(pages, roster.line_count, winner.text_position)
     else panic("scores are checked as a draw is loaded")
   " {score}"
 }
