@@ -5,8 +5,8 @@ import ./pages { Page, Pages, same_marks }
 import ./roster { Roster }
 import ./roster_pages
 import ./sheet {
-  Arrival, Entry, LineCount, Place, Player, first_text_page, has_any_text, has_text, keeps_texts,
-  place, same_texts, set_place,
+  Arrival, Contender, LineCount, Place, Player, first_text_page, has_any_text, has_text,
+  keeps_texts, place, same_texts, set_place,
 }
 import ./spelling
 
@@ -17,8 +17,8 @@ fn follows(top: Place, bottom: Place, outcome: Place) -> Bool {
   match outcome {
     :open => can_stay_open(top, bottom)
     :bye => false
-    :playing(entry) | :withdrawn(entry) =>
-      came_from(top, bottom, entry) or came_from(bottom, top, entry)
+    :playing(contender) | :withdrawn(contender) =>
+      came_from(top, bottom, contender) or came_from(bottom, top, contender)
   }
 }
 
@@ -32,9 +32,9 @@ table can_stay_open(top: Place, bottom: Place) -> Bool {
   _           | _           => false
 }
 
-fn came_from(own: Place, opponent: Place, entry: Entry) -> Bool {
+fn came_from(own: Place, opponent: Place, contender: Contender) -> Bool {
   :playing(earlier) = own else return false
-  earlier.player == entry.player and match entry.arrival {
+  earlier.player == contender.player and match contender.arrival {
     :drawn => false
     :win => opponent is :playing(_)
     :walkover => opponent is :withdrawn(_)
@@ -51,7 +51,8 @@ spec fn is_sound_line(pages: [Page], line_count: LineCount, line: Size) -> Bool 
   match place(pages, line_count + line) {
     :open => false
     :bye => true
-    :playing(entry) | :withdrawn(entry) => entry.player == line and entry.arrival is :drawn
+    :playing(contender) | :withdrawn(contender) =>
+      contender.player == line and contender.arrival is :drawn
   }
 }
 
@@ -74,12 +75,12 @@ spec fn first_occupant(roster: Roster, count: Size, at: Size) -> Place {
     if roster.names[line].is_empty() {
       :bye
     } else {
-      :playing(Entry { player: u32(line), arrival: :drawn })
+      :playing(Contender { player: u32(line), arrival: :drawn })
     }
   } else if line < 0 and 0 <= top < count and roster.names[top].is_empty() {
-    :playing(Entry { player: u32(top + 1), arrival: :bye })
+    :playing(Contender { player: u32(top + 1), arrival: :bye })
   } else if line < 0 and 0 <= top < count - 1 and roster.names[top + 1].is_empty() {
-    :playing(Entry { player: u32(top), arrival: :bye })
+    :playing(Contender { player: u32(top), arrival: :bye })
   } else {
     :open
   }
@@ -104,10 +105,10 @@ pub fn create(edit pages: Pages, roster: Roster) {
     proof filling_a_line(roster, line)
     if name.is_empty() {
       set_place(edit pages, roster.line_count, at, :bye)
-      advanced = Entry { player: u32(line ^ 1), arrival: :bye }
+      advanced = Contender { player: u32(line ^ 1), arrival: :bye }
       set_place(edit pages, roster.line_count, at / 2, :playing(advanced))
     } else {
-      drawn = Entry { player: u32(line), arrival: :drawn }
+      drawn = Contender { player: u32(line), arrival: :drawn }
       set_place(edit pages, roster.line_count, at, :playing(drawn))
     }
   }
@@ -141,8 +142,8 @@ fn check_lines(pages: [Page], roster: Roster) {
     is_right = match place(pages, roster.line_count + line) {
       :open => false
       :bye => name.is_empty()
-      :playing(entry) | :withdrawn(entry) =>
-        not name.is_empty() and entry.player == line and entry.arrival is :drawn
+      :playing(contender) | :withdrawn(contender) =>
+        not name.is_empty() and contender.player == line and contender.arrival is :drawn
     }
 
     if not is_right {
@@ -153,9 +154,9 @@ fn check_lines(pages: [Page], roster: Roster) {
 
 fn check_scores(pages: [Page], line_count: LineCount) {
   for match_at in 1..line_count {
-    entry = place(pages, match_at).entry() else continue
-    if entry.text_position == 0 { continue }
-    if not (sheet.text_at(pages, line_count, entry.text_position) is some(score)
+    contender = place(pages, match_at).contender() else continue
+    if contender.text_position == 0 { continue }
+    if not (sheet.text_at(pages, line_count, contender.text_position) is some(score)
         and spelling.is_printable(score)) {
       fail Damaged { problem: "a score can't be read" }
     }
@@ -177,7 +178,7 @@ spec fn paths_join_at(one: Size, other: Size, joint: Size) -> Bool {
 }
 
 spec fn is_at(pages: [Page], at: Size, player: Player) -> Bool {
-  place(pages, at).entry() is some(entry) and entry.player == player
+  place(pages, at).contender() is some(contender) and contender.player == player
 }
 
 // The only match in which two different players can meet.
@@ -226,13 +227,13 @@ pub fn furthest_place(pages: [Page], line_count: LineCount, player: Player) -> S
   }
 
   var at = line_count + player
-  while at > 1 and place(pages, at / 2).entry()?.player == player { at /= 2 }
+  while at > 1 and place(pages, at / 2).contender()?.player == player { at /= 2 }
   at
 }
 
 spec fn is_in_match(pages: [Page], match_at: Size, player: Player) -> Bool {
   any at in 2 * match_at..2 * match_at + 2 {
-    place(pages, at) is :playing(entry) and entry.player == player
+    place(pages, at) is :playing(contender) and contender.player == player
   }
 }
 
@@ -250,13 +251,15 @@ pub spec fn is_waiting(pages: [Page], at: Size, player: Player) -> Bool {
 }
 
 spec fn has_advanced(pages: [Page], match_at: Size, player: Player, arrival: Arrival) -> Bool {
-  place(pages, match_at) is :playing(entry) and entry.player == player and entry.arrival == arrival
+  place(pages, match_at) is :playing(contender)
+    and contender.player == player
+    and contender.arrival == arrival
 }
 
 // Whether the winner of this match has this score, where "" is none.
 spec fn has_score(pages: [Page], line_count: LineCount, match_at: Size, score: Str) -> Bool {
-  place(pages, match_at) is :playing(entry)
-    and is_score(pages, line_count, entry.text_position, score)
+  place(pages, match_at) is :playing(contender)
+    and is_score(pages, line_count, contender.text_position, score)
 }
 
 spec fn is_score(pages: [Page], line_count: LineCount, score_position: u64, score: Str) -> Bool {
@@ -281,7 +284,8 @@ spec fn keeps_taken_places(
 
 // Whether `player` came to this place by a walkover, in a later round than the match at `match_at`.
 spec fn has_walked_on(pages: [Page], match_at: Size, at: Size, player: Player) -> Bool {
-  leads_to(match_at / 2, at) and place(pages, at) == :playing(Entry { player, arrival: :walkover })
+  leads_to(match_at / 2, at)
+    and place(pages, at) == :playing(Contender { player, arrival: :walkover })
 }
 
 // Whether every other open match stays open, unless this one's winner has a walkover in it.
@@ -322,12 +326,12 @@ pub spec fn is_result(
 // Whether `after` is `before` with the player at `own` withdrawn, the walkovers that follow from
 // that, and nothing else.
 pub spec fn is_withdrawal(before: [Page], after: [Page], line_count: LineCount, own: Size) -> Bool {
-  place(after, own) is :withdrawn(entry)
-    and place(before, own) == :playing(entry)
+  place(after, own) is :withdrawn(contender)
+    and place(before, own) == :playing(contender)
     and keeps_taken_places(before, after, line_count, but: own)
     and same_texts(before, after, line_count)
     and if place(before, opponent_place(own)) is :playing(opponent) {
-      place(after, own / 2) == :playing(Entry { player: opponent.player, arrival: :walkover })
+      place(after, own / 2) == :playing(Contender { player: opponent.player, arrival: :walkover })
         and decides_only(before, after, line_count, own / 2, opponent.player)
     } else {
       every at in 1..2 * line_count { at == own or place(after, at) == place(before, at) }
@@ -335,7 +339,12 @@ pub spec fn is_withdrawal(before: [Page], after: [Page], line_count: LineCount, 
 }
 
 // Whether this winner follows from the round before, and every other match is sound.
-spec fn only_awaits(pages: [Page], line_count: LineCount, match_at: Size, winner: Entry) -> Bool {
+spec fn only_awaits(
+  pages: [Page],
+  line_count: LineCount,
+  match_at: Size,
+  winner: Contender,
+) -> Bool {
   follows(place(pages, 2 * match_at), place(pages, 2 * match_at + 1), :playing(winner))
     and has_any_text(pages, line_count)
     and has_sound_lines(pages, line_count)
@@ -348,7 +357,7 @@ fn opponent_place(at: Size) -> Int {
 
 // Puts the winner of an open match in its place. If the next opponent has already withdrawn, the
 // winner goes on by a walkover, as often as that happens.
-fn advance(edit pages: Pages, line_count: LineCount, match_at: Size, winner: Entry) {
+fn advance(edit pages: Pages, line_count: LineCount, match_at: Size, winner: Contender) {
   require 1 <= match_at < line_count, first_text_page(line_count) < pages.current.size
   proved require place(pages.current, match_at) is :open
   spec before = old pages.current
@@ -359,29 +368,29 @@ fn advance(edit pages: Pages, line_count: LineCount, match_at: Size, winner: Ent
   claim same_texts(before, pages.current, line_count) and same_marks(pages, old pages)
   claim if was_due { is_sound(pages.current, line_count) }
 
-  var at = match_at, entry = winner
+  var at = match_at, contender = winner
   loop {
     invariant 1 <= at <= match_at
       and same_texts(before, pages.current, line_count)
       and same_marks(pages, old pages)
     invariant place(pages.current, at) is :open
     invariant if at == match_at {
-      entry == winner
+      contender == winner
     } else {
       place(pages.current, match_at) == :playing(winner)
-        and entry == Entry { player: winner.player, arrival: :walkover }
+        and contender == Contender { player: winner.player, arrival: :walkover }
         and leads_to(match_at / 2, at)
     }
 
     invariant keeps_taken_places(before, pages.current, line_count, but: none)
-    invariant if was_due { only_awaits(pages.current, line_count, at, entry) }
+    invariant if was_due { only_awaits(pages.current, line_count, at, contender) }
 
-    set_place(edit pages, line_count, at, :playing(entry))
+    set_place(edit pages, line_count, at, :playing(contender))
     if at == 1 or place(pages.current, at / 2) is not :open { return }
     if place(pages.current, opponent_place(at)) is not :withdrawn(_) { return }
     proof if at != match_at { path_goes_on(match_at / 2, at) }
     at /= 2
-    entry = Entry { player: winner.player, arrival: :walkover }
+    contender = Contender { player: winner.player, arrival: :walkover }
   }
 }
 
@@ -393,7 +402,7 @@ fn have_met(pages: [Page], match_at: Size, first: Player, second: Player) -> Boo
       or (top.has_playing(second) and bottom.has_playing(first)))
 }
 
-// Stores a score, if there is one, and returns the `text_position` of an Entry that has it.
+// Stores a score, if there is one, and returns the `text_position` of a Contender that has it.
 fn add_score(edit pages: Pages, line_count: LineCount, score: Str) -> u64 {
   require first_text_page(line_count) < pages.current.size
 
@@ -438,13 +447,13 @@ pub fn record_result(
   if not have_met(pages.current, match_at, winner, loser) { return false }
   if place(pages.current, match_at) is not :open { return false }
 
-  entry = Entry {
+  contender = Contender {
     player: winner,
     arrival: :win,
     text_position: add_score(edit pages, line_count, score),
   }
 
-  advance(edit pages, line_count, match_at, entry)
+  advance(edit pages, line_count, match_at, contender)
   true
 }
 
@@ -479,10 +488,13 @@ pub fn withdraw(edit pages: Pages, line_count: LineCount, player: Player) -> Boo
 
   at = furthest_place(pages.current, line_count, player)
   if at == 1 or place(pages.current, at / 2) is not :open { return false }
-  :playing(entry) = place(pages.current, at) else return false
-  set_place(edit pages, line_count, at, :withdrawn(entry))
+  :playing(contender) = place(pages.current, at) else return false
+  set_place(edit pages, line_count, at, :withdrawn(contender))
   if place(pages.current, opponent_place(at)) is :playing(opponent) {
-    advance(edit pages, line_count, at / 2, Entry { player: opponent.player, arrival: :walkover })
+    advance(edit pages, line_count, at / 2, Contender {
+      player: opponent.player,
+      arrival: :walkover,
+    })
   }
 
   true

@@ -9,21 +9,21 @@ fn new_draw(list: Str) -> Pages {
 test "a new draw is sound, and a player with a bye is in the second round" {
   pages = new_draw("Ann\nbye\nbye\nBo\nCy\nDi\nEd\nFlo")
   expect load(pages.current).line_count == 8
-  expect place(pages.current, 4) == :playing(Entry { player: 0, arrival: :bye })
-  expect place(pages.current, 5) == :playing(Entry { player: 3, arrival: :bye })
+  expect place(pages.current, 4) == :playing(Contender { player: 0, arrival: :bye })
+  expect place(pages.current, 5) == :playing(Contender { player: 3, arrival: :bye })
   expect place(pages.current, each(1, 2, 3, 6, 7)) == :open
 }
 
 test "a sheet that the rules couldn't have made is reported" {
   var pages = new_draw("Ann\nBo\nCy\nbye")
   (at, value) = each(
-    (1, Place.playing(Entry { player: 2, arrival: :win })),       // Cy has no opponent yet.
-    (2, Place.playing(Entry { player: 2, arrival: :win })),       // That isn't Cy's match.
-    (2, Place.playing(Entry { player: 0, arrival: :walkover })),  // Bo hasn't withdrawn.
+    (1, Place.playing(Contender { player: 2, arrival: :win })),       // Cy has no opponent yet.
+    (2, Place.playing(Contender { player: 2, arrival: :win })),       // That isn't Cy's match.
+    (2, Place.playing(Contender { player: 0, arrival: :walkover })),  // Bo hasn't withdrawn.
     (2, Place.bye),
-    (3, Place.open),                                             // Cy has a bye.
-    (4, Place.withdrawn(Entry { player: 0, arrival: :drawn })),  // Bo is owed a walkover.
-    (4, Place.playing(Entry { player: 99, arrival: :drawn })),
+    (3, Place.open),                                                 // Cy has a bye.
+    (4, Place.withdrawn(Contender { player: 0, arrival: :drawn })),  // Bo is owed a walkover.
+    (4, Place.playing(Contender { player: 99, arrival: :drawn })),
     (5, Place.open),
   )
   set_place(edit pages, 4, at, value)
@@ -32,7 +32,11 @@ test "a sheet that the rules couldn't have made is reported" {
 
 test "a final can't go to a bye, or to a player who's drawn into it" {
   var pages = new_draw("Ann\nBo")
-  set_place(edit pages, 2, 1, each(Place.bye, Place.playing(Entry { player: 0, arrival: :drawn })))
+  set_place(edit pages, 2, 1, each(Place.bye, Place.playing(Contender {
+    player: 0,
+    arrival: :drawn,
+  })))
+
   expect load(pages.current) fails Damaged {
     problem: "a match doesn't follow from the round before it",
   }
@@ -46,7 +50,7 @@ test "stored names that no list could have given are reported" {
 
 test "a score that isn't among the texts is reported" {
   var pages = new_draw("Ann\nBo")
-  set_place(edit pages, 2, 1, :playing(Entry { player: 0, arrival: :win, text_position: 100 }))
+  set_place(edit pages, 2, 1, :playing(Contender { player: 0, arrival: :win, text_position: 100 }))
   expect load(pages.current) fails Damaged { problem: "a score can't be read" }
 }
 
@@ -91,8 +95,8 @@ test "a line's latest name is loaded in place of the list's, and no score or wit
   expect load(pages.current).names == names
   for at in 1..4 { expect place(pages.current, at) == place(before, at) }
   expect place(pages.current, 6) is :withdrawn(_)
-  expect place(pages.current, 2) is :playing(entry)
-    and sheet.text_at(pages.current, 4, entry.text_position) == "6-4 Bo retired"
+  expect place(pages.current, 2) is :playing(contender)
+    and sheet.text_at(pages.current, 4, contender.text_position) == "6-4 Bo retired"
 }
 
 test "a new name that no rename could have given is reported" {
@@ -108,6 +112,11 @@ test "a new name that no rename could have given is reported" {
 
 test "a new name that isn't among the texts is reported" {
   var pages = new_draw("Ann\nBo")
-  set_place(edit pages, 2, 3, :playing(Entry { player: 1, arrival: :drawn, text_position: 100 }))
+  set_place(edit pages, 2, 3, :playing(Contender {
+    player: 1,
+    arrival: :drawn,
+    text_position: 100,
+  }))
+
   expect load(pages.current) fails Damaged { problem: "line 2 has no name" }
 }

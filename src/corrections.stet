@@ -14,15 +14,19 @@ pub spec fn has_played(pages: [Page], match_at: Size, first: Player, second: Pla
 }
 
 // The winner and the score of a match that was played.
-spec fn result_at(pages: [Page], at: Size) -> Entry? {
-  if place(pages, at).entry() is some(entry) and entry.arrival is :win { entry } else { none }
+spec fn result_at(pages: [Page], at: Size) -> Contender? {
+  if place(pages, at).contender() is some(contender) and contender.arrival is :win {
+    contender
+  } else {
+    none
+  }
 }
 
 pub spec fn withdrawn_at(pages: [Page], at: Size) -> Player? {
-  if place(pages, at) is :withdrawn(entry) { entry.player } else { none }
+  if place(pages, at) is :withdrawn(contender) { contender.player } else { none }
 }
 
-pub spec fn player_at(pages: [Page], at: Size) -> Player? { place(pages, at).entry()?.player }
+pub spec fn player_at(pages: [Page], at: Size) -> Player? { place(pages, at).contender()?.player }
 
 // Whether the player at this place withdrew from their next match, or played it.
 spec fn has_entry_from(pages: [Page], at: Size) -> Bool {
@@ -87,9 +91,9 @@ pub spec fn has_result(
   winner: Player,
   score: Str,
 ) -> Bool {
-  result_at(pages, match_at) is some(entry)
-    and entry.player == winner
-    and is_score(pages, line_count, entry.text_position, score)
+  result_at(pages, match_at) is some(contender)
+    and contender.player == winner
+    and is_score(pages, line_count, contender.text_position, score)
 }
 
 // Whether `after` is `before` without the withdrawal at `own`, and its match is undecided.
@@ -239,19 +243,19 @@ pub fn rescore(edit pages: Pages, line_count: LineCount, match_at: Size, score: 
   claim sheet.keeps_names(before, pages.current, line_count)
 
   occupant = place(pages.current, match_at)
-  entry = occupant.entry() else panic("the match has a result")
+  contender = occupant.contender() else panic("the match has a result")
   is_stored = if score.is_empty() {
-    entry.text_position == 0
+    contender.text_position == 0
   } else {
-    entry.text_position != 0
-      and sheet.text_at(pages.current, line_count, entry.text_position) == score
+    contender.text_position != 0
+      and sheet.text_at(pages.current, line_count, contender.text_position) == score
   }
 
   if is_stored { return false }
-  scored = Entry { ..entry, text_position: add_score(edit pages, line_count, score) }
+  scored = Contender { ..contender, text_position: add_score(edit pages, line_count, score) }
 
   // The winner may have withdrawn from the next round.
-  set_place(edit pages, line_count, match_at, occupant.with_entry(scored))
+  set_place(edit pages, line_count, match_at, occupant.with_contender(scored))
   true
 }
 
@@ -284,9 +288,9 @@ pub fn reinstate(edit pages: Pages, line_count: LineCount, own: Size) {
   claim is_sound(pages.current, line_count) and same_marks(pages, old pages)
   claim sheet.keeps_names(before, pages.current, line_count)
 
-  :withdrawn(entry) = place(pages.current, own) else panic("the player has withdrawn")
+  :withdrawn(contender) = place(pages.current, own) else panic("the player has withdrawn")
   retreat(edit pages, line_count, own / 2)
   proof retreat_stays_sound(before, pages.current, line_count, own / 2)
   proof retreat_keeps_entries(before, pages.current, line_count, own / 2)
-  set_place(edit pages, line_count, own, :playing(entry))
+  set_place(edit pages, line_count, own, :playing(contender))
 }

@@ -199,7 +199,7 @@ pub fn Draw.correct(edit self, winner_name: Str, loser_name: Str, score: Str) ->
   check_printable(score)
   match_at = @match_played(winner, loser)
   earlier = wording.excerpt(@store.pages.current, @roster, match_at)
-  if sheet.place(@store.pages.current, match_at).entry()?.player != winner {
+  if sheet.place(@store.pages.current, match_at).contender()?.player != winner {
     @check_nothing_rests_on(match_at)
     bracket.overturn(edit @store.pages, @roster.line_count, winner, loser, score)
   } else if not bracket.rescore(edit @store.pages, @roster.line_count, match_at, score) {

@@ -22,30 +22,32 @@ pub type LineCount = Int where 2 <= it <= 1 << 32
 // How a player came to a place.
 pub type Arrival = drawn | win | walkover | bye
 
-// `text_position` is the position of a win's score, or on a line of the draw, of the name that
-// replaces the list's. It's 0, where the list's first name is, if there's none.
-pub data Entry { player: Player, arrival: Arrival, text_position: u64 = 0 }
+// A player at a place. `text_position` is that of a win's score, or on a line of the draw, of the
+// name that replaces the list's. It's 0, where the list's first name is, if there's none.
+pub data Contender { player: Player, arrival: Arrival, text_position: u64 = 0 }
 
-pub type Place = open | bye | playing(Entry) | withdrawn(Entry)
+pub type Place = open | bye | playing(Contender) | withdrawn(Contender)
 
-pub fn Place.entry(self) -> Entry? {
+pub fn Place.contender(self) -> Contender? {
   match self {
     :open | :bye => none
-    :playing(entry) | :withdrawn(entry) => entry
+    :playing(contender) | :withdrawn(contender) => contender
   }
 }
 
-// Replaces the entry of a place that has one. A player who has withdrawn stays withdrawn.
-pub fn Place.with_entry(self, entry: Entry) -> Place {
-  if self is :withdrawn(_) { :withdrawn(entry) } else { :playing(entry) }
+// Replaces the contender of a place that has one. A player who has withdrawn stays withdrawn.
+pub fn Place.with_contender(self, contender: Contender) -> Place {
+  if self is :withdrawn(_) { :withdrawn(contender) } else { :playing(contender) }
 }
 
 pub fn Place.has_playing(self, player: Player) -> Bool {
-  self is :playing(entry) and entry.player == player
+  self is :playing(contender) and contender.player == player
 }
 
 // Whether a player came to this place by a result, even if they've since withdrawn.
-pub fn Place.is_won(self) -> Bool { @entry() is some(entry) and entry.arrival is :win }
+pub fn Place.is_won(self) -> Bool {
+  @contender() is some(contender) and contender.arrival is :win
+}
 
 fn page_of(at: Size) -> Size { 1 + at / places_per_page }
 
@@ -61,21 +63,23 @@ fn encode_place(place: Place) -> (u64, u64) {
   match place {
     :open => (0, 0)
     :bye => (1, 0)
-    :playing(entry) => (2 + entry_bits(entry), entry.text_position)
-    :withdrawn(entry) => (3 + entry_bits(entry), entry.text_position)
+    :playing(contender) => (2 + contender_bits(contender), contender.text_position)
+    :withdrawn(contender) => (3 + contender_bits(contender), contender.text_position)
   }
 }
 
-fn entry_bits(entry: Entry) -> u64 { u64(entry.player) * 16 + u64(Int(entry.arrival)) * 4 }
+fn contender_bits(contender: Contender) -> u64 {
+  u64(contender.player) * 16 + u64(Int(contender.arrival)) * 4
+}
 
 fn decode_place(bits: u64, position: u64) -> Place {
   arrival = Arrival.all[Int(bits / 4 % 4)]
-  entry = Entry { player: u32.wrap(bits / 16), arrival, text_position: position }
+  contender = Contender { player: u32.wrap(bits / 16), arrival, text_position: position }
   match bits % 4 {
     0 => :open
     1 => :bye
-    2 => :playing(entry)
-    else => :withdrawn(entry)
+    2 => :playing(contender)
+    else => :withdrawn(contender)
   }
 }
 
@@ -88,7 +92,7 @@ pub fn place(pages: [Page], at: Size) -> Place {
 
 // The position of the name that replaces the list's on this line, or 0.
 pub fn new_name_position(pages: [Page], line_count: LineCount, line: Size) -> u64 {
-  place(pages, line_count + line).entry()?.text_position else 0
+  place(pages, line_count + line).contender()?.text_position else 0
 }
 
 // Whether the header and the pages of text are just as they were.
@@ -230,9 +234,10 @@ pub spec fn is_renaming(
     and has_text(after, line_count, position, name)
     and match place(before, own) {
       :open | :bye => false
-      :playing(entry) => place(after, own) == :playing(Entry { ..entry, text_position: position })
-      :withdrawn(entry) =>
-        place(after, own) == :withdrawn(Entry { ..entry, text_position: position })
+      :playing(contender) =>
+        place(after, own) == :playing(Contender { ..contender, text_position: position })
+      :withdrawn(contender) =>
+        place(after, own) == :withdrawn(Contender { ..contender, text_position: position })
     }
     and (every at in 1..2 * line_count { at == own or place(after, at) == place(before, at) })
     and keeps_texts(before, after, line_count)
@@ -284,9 +289,9 @@ pub fn set_name(edit pages: Pages, line_count: LineCount, player: Player, name: 
   claim has_any_text(pages.current, line_count) and same_marks(pages, old pages)
 
   occupant = place(pages.current, line_count + player)
-  entry = occupant.entry() else panic("a player's line has an entry")
-  named = Entry { ..entry, text_position: u64(add_text(edit pages, line_count, name)) }
-  set_place(edit pages, line_count, line_count + player, occupant.with_entry(named))
+  contender = occupant.contender() else panic("a player's line is never open or a bye")
+  named = Contender { ..contender, text_position: u64(add_text(edit pages, line_count, name)) }
+  set_place(edit pages, line_count, line_count + player, occupant.with_contender(named))
 }
 
 // Returns none if there's no whole text at that position.

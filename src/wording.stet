@@ -2,7 +2,7 @@
 import ./bracket { Entered }
 import ./pages { Page }
 import ./roster { Roster }
-import ./sheet { Entry, Place, Player, place }
+import ./sheet { Contender, Place, Player, place }
 
 // A session's answer once its edits are stored. A script can rely on it, since no edit gives it.
 pub const committed = "committed"
@@ -28,15 +28,15 @@ fn label(roster: Roster, occupant: Place) -> Text {
   match occupant {
     :open => "?"
     :bye => "bye"
-    :playing(entry) => roster.names[entry.player]
-    :withdrawn(entry) => "{roster.names[entry.player]} (withdrawn)"
+    :playing(contender) => roster.names[contender.player]
+    :withdrawn(contender) => "{roster.names[contender.player]} (withdrawn)"
   }
 }
 
 fn describe_match(pages: [Page], roster: Roster, match_at: Size) -> Text {
   (top, bottom) = (place(pages, 2 * match_at), place(pages, 2 * match_at + 1))
   winner =
-    place(pages, match_at).entry() else return "{label(roster, top)} v {label(roster, bottom)}"
+    place(pages, match_at).contender() else return "{label(roster, top)} v {label(roster, bottom)}"
   name = roster.names[winner.player]
   opponent = label(roster, if top.has_playing(winner.player) { bottom } else { top })
   match winner.arrival {
@@ -47,7 +47,7 @@ fn describe_match(pages: [Page], roster: Roster, match_at: Size) -> Text {
   }
 }
 
-fn score_suffix(pages: [Page], roster: Roster, winner: Entry) -> Text {
+fn score_suffix(pages: [Page], roster: Roster, winner: Contender) -> Text {
   if winner.text_position == 0 { return "" }
   score = sheet.text_at(pages, roster.line_count, winner.text_position)
     else panic("scores are checked as a draw is loaded")
@@ -72,7 +72,7 @@ pub fn describe_player(pages: [Page], roster: Roster, player: Player) -> Text {
 // leaves its winner.
 pub fn describe_outcome(pages: [Page], roster: Roster, match_at: Size) -> Report {
   var text = describe_match(pages, roster, match_at), at = match_at / 2
-  winner = place(pages, match_at).entry() else return Report { text }
+  winner = place(pages, match_at).contender() else return Report { text }
   while at >= 1 and place(pages, at).has_playing(winner.player) {
     text.add("\n{describe_match(pages, roster, at)}")
     at /= 2
@@ -98,8 +98,8 @@ pub fn describe_entered(pages: [Page], roster: Roster, entered: Entered) -> Text
 }
 
 fn name_at(pages: [Page], roster: Roster, at: Size) -> Text {
-  entry = place(pages, at).entry() else panic("an entry's places have players")
-  roster.names[entry.player]
+  contender = place(pages, at).contender() else panic("results and withdrawals have players")
+  roster.names[contender.player]
 }
 
 // All that `show` says which a correction of one match can change: the lines of that match and of
@@ -125,7 +125,7 @@ pub fn describe_changes(pages: [Page], roster: Roster, earlier: Excerpt) -> Repo
   }
 
   champion = place(pages, 1)
-  if champion.entry()?.player != earlier.champion.entry()?.player {
+  if champion.contender()?.player != earlier.champion.contender()?.player {
     changes.push("champion: {label(roster, earlier.champion)} -> {label(roster, champion)}")
   }
 

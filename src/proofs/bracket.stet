@@ -65,9 +65,9 @@ pub proof fn walkovers_are_fair(pages: [Page], line_count: LineCount, player: Pl
   spec opponent = place(pages, opponent_place(at))
   spec outcome = place(pages, at / 2)
   claim if opponent is :withdrawn(_) { is_at(pages, at / 2, player) }
-  claim if outcome.entry() is some(entry) {
-    (entry.arrival is :walkover) == (opponent is :withdrawn(_))
-      and (entry.arrival is :win) == (opponent is :playing(_))
+  claim if outcome.contender() is some(contender) {
+    (contender.arrival is :walkover) == (opponent is :withdrawn(_))
+      and (contender.arrival is :win) == (opponent is :playing(_))
   }
 }
 
@@ -110,10 +110,10 @@ proof fn filling_a_line(roster: Roster, line: Size) {
         if roster.names[line].is_empty() {
           :bye
         } else {
-          :playing(Entry { player: u32(line), arrival: :drawn })
+          :playing(Contender { player: u32(line), arrival: :drawn })
         }
       } else if at == own / 2 and roster.names[line].is_empty() {
-        :playing(Entry { player: u32(opponent_place(line)), arrival: :bye })
+        :playing(Contender { player: u32(opponent_place(line)), arrival: :bye })
       } else {
         first_occupant(roster, line, at)
       }

@@ -154,7 +154,7 @@ pub proof fn entries_decide_the_draw(one: [Page], other: [Page], line_count: Lin
   require keeps_entries(one, other, line_count, but: none)
   decreases 2 * line_count - at
   claim player_at(one, at) == player_at(other, at)
-  claim place(one, at).entry()?.arrival == place(other, at).entry()?.arrival
+  claim place(one, at).contender()?.arrival == place(other, at).contender()?.arrival
   claim (place(one, at) is :bye) == (place(other, at) is :bye)
 
   if at < line_count {
