@@ -3,7 +3,7 @@ part of bracket
 
 // Something that the referee entered: the result of a match, or the withdrawal of the player who's
 // at a place. Byes and walkovers only follow from these.
-pub type Entered = result(Size) | withdrawal(Size)
+pub type Entry = result(Size) | withdrawal(Size)
 
 // Whether the sheet has a result between these two players in this match, whoever won it.
 pub spec fn has_played(pages: [Page], match_at: Size, first: Player, second: Player) -> Bool {
@@ -49,7 +49,7 @@ spec fn keeps_result(before: [Page], after: [Page], match_at: Size) -> Bool {
 
 // Whether both have the same lines, results and withdrawals, apart from the entry `but`. Between
 // sound draws, that leaves nothing else to differ, as `entries_decide_the_draw` shows.
-spec fn keeps_entries(before: [Page], after: [Page], line_count: LineCount, but: Entered?) -> Bool {
+spec fn keeps_entries(before: [Page], after: [Page], line_count: LineCount, but: Entry?) -> Bool {
   (every at in line_count..2 * line_count { player_at(after, at) == player_at(before, at) })
     and (every at in 1..line_count { but == :result(at) or keeps_result(before, after, at) })
     and every at in 2..2 * line_count {
@@ -142,14 +142,14 @@ pub fn find_result(pages: [Page], line_count: LineCount, first: Player, second: 
 
 // Lists the entries that rest on a match, latest round first. They're all on its way to the final,
 // where a withdrawal by the player who comes from the other side isn't.
-pub fn entries_resting_on(pages: [Page], line_count: LineCount, match_at: Size) -> List<Entered> {
+pub fn entries_resting_on(pages: [Page], line_count: LineCount, match_at: Size) -> List<Entry> {
   require 1 <= match_at < line_count, first_text_page(line_count) < pages.size
   proved require is_sound(pages, line_count)
   claim result.is_empty() == not is_built_on(pages, match_at) by {
     built_on_along_the_way(pages, line_count, match_at)
   }
 
-  var entries = List<Entered>(), at = match_at
+  var entries = List<Entry>(), at = match_at
   while at > 1 and place(pages, at) is not :open {
     invariant 1 <= at <= match_at
     invariant is_way_clear(pages, line_count, match_at)

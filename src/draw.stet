@@ -168,7 +168,7 @@ fn Draw.check_nothing_rests_on(self, match_at: Size) {
 
   entries = bracket.entries_resting_on(@store.pages.current, @roster.line_count, match_at)
   if entries.is_empty() { return }
-  listed = entries.map(entered => wording.describe_entered(@store.pages.current, @roster, entered))
+  listed = entries.map(entry => wording.describe_entry(@store.pages.current, @roster, entry))
   fail Refused { reason: "first take back: {listed.join("; ")}" }
 }
 
@@ -330,7 +330,7 @@ pub fn Draw.roll_back_to(edit self, depth: Size) -> List<Size> {
   @store.pages.roll_back_to(depth)
 }
 
-proof fn seal_changes_no_entry(
+proof fn seal_changes_nothing_else(
   pages: [Page],
   line_count: LineCount,
   names: [Text],
@@ -355,7 +355,7 @@ pub fn Draw.commit(edit self) {
 
   // Even a commit that fails forgets the savepoints.
   @release_after(0)
-  proof seal_changes_no_entry(@store.pages.current, @roster.line_count, @roster.names, @loaded)
+  proof seal_changes_nothing_else(@store.pages.current, @roster.line_count, @roster.names, @loaded)
   @store.commit()
   @renames = Renames(proof_only(@roster.names))
 }

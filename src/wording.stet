@@ -1,5 +1,5 @@
 // Describes a sound draw in a referee's words.
-import ./bracket { Entered }
+import ./bracket { Entry }
 import ./pages { Page }
 import ./roster { Roster }
 import ./sheet { Contender, Place, Player, place }
@@ -86,8 +86,8 @@ pub fn describe_rename(former: Str, name: Str) -> Report {
 }
 
 // Names an entry without its score, as in "Bo beat Ed in the final".
-pub fn describe_entered(pages: [Page], roster: Roster, entered: Entered) -> Text {
-  match entered {
+pub fn describe_entry(pages: [Page], roster: Roster, entry: Entry) -> Text {
+  match entry {
     :withdrawal(at) => "{name_at(pages, roster, at)} withdrew in the {round_of(at / 2)}"
     :result(at) => {
       winner = name_at(pages, roster, at)
