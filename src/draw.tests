@@ -4,33 +4,6 @@ import ./player_list
 
 with Fs, Disk, FileInfo, FileControl = FakeDisk.new()
 
-fn enter(folder: Path, winner: Str, loser: Str, score: Str) {
-  var draw = Draw.open(folder)
-  _ = draw.enter_result(winner, loser, score)
-  draw.commit()
-}
-
-test "a journal that a crash left isn't applied to a backup that's copied over the draw" {
-  entrants = player_list.parse("Ann\nBo\nCy\nDi")
-  create("backup", entrants)
-  enter("backup", "Bo", "Ann", "7-5 7-5")
-  create("cup", entrants)
-  enter("cup", "Ann", "Bo", "6-0 6-0")
-
-  var draw = Draw.open("cup")
-  _ = draw.withdraw("Cy")
-  FileControl.remove_in.answer_next(:failed(:denied))
-  expect draw.commit() fails io.Error { .. }
-  expect io.exists("cup/journal")
-
-  io.copy_file("backup/pages", "cup/pages")
-  expect describe_committed("cup") fails page_file.Damaged {
-    problem: "the journal belongs to another copy of the draw",
-  }
-
-  expect Fs.files["cup/pages"] == Fs.files["backup/pages"]
-}
-
 // Makes the next commit fail just before it would have taken effect, and so leave its journal.
 fn interrupt_next_commit() { FileControl.remove_in.answer_next(:failed(:denied)) }
 
@@ -38,6 +11,10 @@ fn commit_edit(folder: Path, change: fn(edit Draw) -> Report fails Refused) {
   var draw = Draw.open(folder)
   _ = change(edit draw)
   draw.commit()
+}
+
+fn commit_result(folder: Path, winner: Str, loser: Str, score: Str) {
+  commit_edit(folder, (edit draw) => draw.enter_result(winner, loser, score))
 }
 
 fn create_four(folder: Path) { create(folder, player_list.parse("Ann\nBo\nCy\nDi")) }
@@ -66,13 +43,26 @@ fn expect_damaged(folder: Path, problem: Str) {
   expect Fs.files == before
 }
 
+test "a journal that a crash left isn't applied to a backup that's copied over the draw" {
+  create_four("backup")
+  commit_result("backup", "Bo", "Ann", "7-5 7-5")
+  create_four("cup")
+  commit_result("cup", "Ann", "Bo", "6-0 6-0")
+  interrupt_next_commit()
+  expect commit_edit("cup", (edit draw) => draw.withdraw("Cy")) fails io.Error { .. }
+  expect io.exists("cup/journal")
+
+  io.copy_file("backup/pages", "cup/pages")
+  expect_damaged("cup", foreign_journal)
+}
+
 test "a journal that's left in a backup doesn't undo the same result, entered again" {
   create_four("cup")
   interrupt_next_commit()
-  expect enter("cup", "Ann", "Bo", "6-4 6-3") fails io.Error { .. }
+  expect commit_result("cup", "Ann", "Bo", "6-4 6-3") fails io.Error { .. }
   io.make_folders("backup")
   io.copy_file("cup/journal", "backup/journal")
-  enter("cup", "Ann", "Bo", "6-4 6-3")
+  commit_result("cup", "Ann", "Bo", "6-4 6-3")
   io.copy_file("cup/pages", "backup/pages")
   expect_damaged("backup", foreign_journal)
 }
@@ -101,8 +91,8 @@ test "half of another copy doesn't pass as a sound draw" {
   create_four("cup")
   io.make_folders("other")
   io.copy_file("cup/pages", "other/pages")
-  enter("cup", "Ann", "Bo", "6-0 6-0")
-  enter("other", "Di", "Cy", "7-6 7-6")
+  commit_result("cup", "Ann", "Bo", "6-0 6-0")
+  commit_result("other", "Di", "Cy", "7-6 7-6")
   io.open_to_write("cup/pages").write_at(0, io.read("other/pages")[..2 * page_file.page_size])
   expect_damaged("cup", mixed_pages)
 }
@@ -130,7 +120,7 @@ test "an older draw recovers and can be edited, and then its journal no longer a
 
 test "half of an older backup doesn't pass as a sound draw" {
   create_four("cup")
-  enter("cup", "Ann", "Bo", "6-0 6-0")
+  commit_result("cup", "Ann", "Bo", "6-0 6-0")
   io.open_to_write("cup/pages").write_at(0, older_pages[..2 * page_file.page_size])
   expect_damaged("cup", mixed_pages)
 }

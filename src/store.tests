@@ -7,7 +7,8 @@ with Fs, Disk, FileInfo, FileControl = FakeDisk.new()
 
 fn filled(fills: [u8]) -> List<Page> { fills.map(byte => [byte; page_capacity]) }
 
-// Fills in the seal with the byte that the rest of its page has.
+// These tests fill each page with one byte, but a commit puts a seal with a random stamp at the end
+// of page 0. This fills that in again, so that the pages can be compared with `filled`.
 fn refilled(take pages: List<Page>) -> List<Page> {
   if not pages.is_empty() {
     fill = pages[0][0]
@@ -15,6 +16,10 @@ fn refilled(take pages: List<Page>) -> List<Page> {
   }
 
   pages
+}
+
+fn expect_committed(path: Path, fills: [u8]) {
+  expect refilled(read_committed(path)) == filled(fills)
 }
 
 fn sealed(take pages: List<Page>) -> List<Page> {
@@ -64,6 +69,14 @@ fn save_journal(fills: [u8]) -> Page {
   after[0]
 }
 
+// Saves a journal as the first builds did. It puts one of three pages back, filled with this byte.
+fn save_first_version_journal(number: Size, fill: u8) {
+  undo = Undo { page_count: 3, originals: Map.of_pairs([(number, [fill; page_capacity])]) }
+  var saved = bytes.encode(undo)
+  saved.put_le32(crc.crc32c(0, saved))
+  io.save("draw/journal", saved)
+}
+
 // Leaves a journal, and a page file that's partly overwritten.
 fn leave_interrupted_commit() {
   header = save_journal([4, 2, 3, 6])
@@ -75,7 +88,7 @@ fn leave_interrupted_commit() {
 test "a commit is read back, and leaves no journal" {
   first_commit()
   second_commit()
-  expect refilled(read_committed("draw")) == filled([4, 2, 5, 6])
+  expect_committed("draw", [4, 2, 5, 6])
   expect io.list_names("draw") == ["pages"]
 }
 
@@ -91,17 +104,17 @@ test "a commit doesn't write a page whose change was rolled back" {
   store.commit()
   page_writes = Disk.write_at.calls[earlier..].filter(call => call.args.data.size == page_size)
   expect page_writes.map(call => call.args.at) == [0]
-  expect refilled(read_committed("draw")) == filled([4, 2, 3])
+  expect_committed("draw", [4, 2, 3])
 }
 
 test "a reader doesn't see an open transaction, and a second editor is kept out" {
   first_commit()
   var store = Store.open("draw")
   store.pages.write(0, [9; page_capacity])
-  expect refilled(read_committed("draw")) == filled([1, 2, 3])
+  expect_committed("draw", [1, 2, 3])
   expect Store.open("draw") fails Busy {}
   store.commit()
-  expect refilled(read_committed("draw")) == filled([9, 2, 3])
+  expect_committed("draw", [9, 2, 3])
 }
 
 test "a crash at any step of a commit, and again of its recovery, leaves one whole version" {
@@ -132,7 +145,7 @@ test "recovery puts back a page that was overwritten" {
   first_commit()
   before = copy Fs.files["draw/pages"]
   leave_interrupted_commit()
-  expect refilled(read_committed("draw")) == filled([1, 2, 3])
+  expect_committed("draw", [1, 2, 3])
   expect Fs.files["draw/pages"] == before
 }
 
@@ -164,7 +177,7 @@ test "recovery cuts off an added page that shows what the disk held earlier" {
   first_commit()
   leave_interrupted_commit()
   write_page(io.open_to_write("draw/pages"), 3, [7; page_capacity], :sealed)
-  expect refilled(read_committed("draw")) == filled([1, 2, 3])
+  expect_committed("draw", [1, 2, 3])
 }
 
 test "a page that the disk can't read isn't taken for another copy's" {
@@ -174,25 +187,19 @@ test "a page that the disk can't read isn't taken for another copy's" {
   found = journal.decode(folder.read("journal")) else panic("it has just been saved")
   Disk.read_at.answer_next(:failed(:other))
   expect not is_another_copy(lock_to_write(folder), found)
-  expect refilled(read_committed("draw")) == filled([1, 2, 3])
+  expect_committed("draw", [1, 2, 3])
 }
 
 test "a journal of the first version, which was just an Undo, is still recovered" {
   write_unsealed([4, 2, 3])
   io.open_to_write("draw/pages").add("half a page")
-  var saved =
-    bytes.encode(Undo { page_count: 3, originals: Map.of_pairs([(0, [1; page_capacity])]) })
-  saved.put_le32(crc.crc32c(0, saved))
-  io.save("draw/journal", saved)
-  expect refilled(read_committed("draw")) == filled([1, 2, 3])
+  save_first_version_journal(0, fill: 1)
+  expect_committed("draw", [1, 2, 3])
 }
 
 test "a journal of the first version isn't applied to pages that were committed with a seal" {
   first_commit()
-  var saved =
-    bytes.encode(Undo { page_count: 3, originals: Map.of_pairs([(1, [7; page_capacity])]) })
-  saved.put_le32(crc.crc32c(0, saved))
-  io.save("draw/journal", saved)
+  save_first_version_journal(1, fill: 7)
   before = copy Fs.files
   expect read_committed("draw") fails Damaged {
     problem: "the journal belongs to another copy of the draw",
@@ -225,8 +232,8 @@ test "a commit is refused if an identical store has taken its name" {
   io.rename("draw", "moved")
   first_commit()
   expect store.commit() fails Replaced {}
-  expect refilled(read_committed("draw")) == filled([1, 2, 3])
-  expect refilled(read_committed("moved")) == filled([1, 2, 3])
+  expect_committed("draw", [1, 2, 3])
+  expect_committed("moved", [1, 2, 3])
 }
 
 table Spot | path: Path {
@@ -267,7 +274,7 @@ test "wherever folders are moved, a commit goes to the one that was opened, by i
     store.commit()
   } else if opened_at == :given {
     store.commit()
-    expect refilled(read_committed("draw")) == filled([1, 9, 3])
+    expect_committed("draw", [1, 9, 3])
     expected["draw/pages"] = Fs.files["draw/pages"]
   } else {
     expect store.commit() fails Replaced {}
@@ -358,7 +365,8 @@ test "recovery only changes a file that the interrupted commit could have left" 
   }
 
   if could_be_left {
-    expect refilled(read_committed("draw")) == first and blocks_in("draw") == before
+    expect_committed("draw", start else [])
+    expect blocks_in("draw") == before
   } else {
     expect read_committed("draw") fails Damaged { .. }
     expect Fs.files["draw/pages"] == file and Fs.files.has("draw/journal")
