@@ -1,18 +1,17 @@
 #!/bin/sh
 # Plays a draw of 262,144 players to the end, and then corrects and takes back every entry.
 set -eu
+. "$(dirname "$0")/helpers.sh"
 
-players=262144
-seq 1 $players | sed 's/^/P/' | "$PROGRAM" cup new > /dev/null
+make_large_draw P
 "$PROGRAM" cup show > new
 
 # The first round is all withdrawals, and the later ones are played.
-awk -v players=$players 'BEGIN {
-  for (line = 2; line <= players; line += 2) print "withdraw P" line
-  for (gap = 2; gap < players; gap *= 2)
-    for (line = 1; line <= players; line += 2 * gap) print "result P" line " P" line + gap " 6-4 6-3"
-  print "commit"
-}' | "$PROGRAM" cup session > /dev/null
+{
+  seq -f 'withdraw P%g' 2 2 $players
+  results_from_round 2
+  echo commit
+} | "$PROGRAM" cup session > /dev/null
 
 # All 17 of the champion's results rest on the first walkover.
 code=0

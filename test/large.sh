@@ -1,17 +1,16 @@
 #!/bin/sh
 # Plays a draw of 262,144 players to the end twice in one transaction, and undoes the first time.
 set -eu
+. "$(dirname "$0")/helpers.sh"
 
-players=262144
-seq 1 $players | sed 's/^/P/' | "$PROGRAM" cup new > /dev/null
-awk -v players=$players 'BEGIN {
-  print "savepoint start"
-  for (line = 1; line < players; line++) print "withdraw P" line
-  print "rollback to start"
-  for (gap = 1; gap < players; gap *= 2)
-    for (line = 1; line <= players; line += 2 * gap) print "result P" line " P" line + gap " 6-4 6-3"
-  print "commit"
-}' | "$PROGRAM" cup session > /dev/null
+make_large_draw P
+{
+  echo 'savepoint start'
+  seq -f 'withdraw P%g' 1 $((players - 1))
+  echo 'rollback to start'
+  results_from_round 1
+  echo commit
+} | "$PROGRAM" cup session > /dev/null
 
 "$PROGRAM" cup show > shown
 [ "$(grep -c ' beat ' shown)" -eq $((players - 1)) ]

@@ -2,9 +2,9 @@
 # Renames each of 262,144 players, and undoes more renames one savepoint at a time. That takes a few
 # seconds, and hours if a rename or a rollback reads every name again.
 set -eu
+. "$(dirname "$0")/helpers.sh"
 
-players=262144
-seq 1 $players | sed 's/^/P/' | "$PROGRAM" cup new > /dev/null
+make_large_draw P
 { seq 1 2 $players | awk '{ print "result P" $1 " P" $1 + 1 " 6-4 6-3" }'; echo commit; } |
   "$PROGRAM" cup session > /dev/null
 "$PROGRAM" cup show > listed

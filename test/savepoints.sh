@@ -2,17 +2,12 @@
 # Plays a draw of 262,144 players to the end, under a savepoint for each of its first results.
 # That takes under a second, and over 20 if each savepoint costs a copy of the edits.
 set -eu
+. "$(dirname "$0")/helpers.sh"
 
-players=262144
 marks=60000
-seq 1 $players | sed 's/^/P/' | "$PROGRAM" cup new > /dev/null
-awk -v players=$players -v marks=$marks 'BEGIN {
-  for (gap = 1; gap < players; gap *= 2)
-    for (line = 1; line <= players; line += 2 * gap) {
-      if (++count <= marks) print "savepoint mark" count
-      print "result P" line " P" line + gap " 6-4 6-3"
-    }
-}' > edits
+make_large_draw P
+results_from_round 1 |
+  awk -v marks=$marks 'NR <= marks { print "savepoint mark" NR } { print }' > edits
 
 # Runs the edits and then standard input on a copy of the draw, commits, and checks the champion.
 expect_champion() {
