@@ -92,6 +92,14 @@ test "a draw that has lost a whole page is reported, though its checksums match"
   })
 }
 
+test "new doesn't take a page file that's cut inside its first page" with scenarios {
+  with_machine(() => {
+    write_file("cup/pages", "tennis draw 1\n")
+    expect run_command("cup new", input: "Ann\nBo\nCy\nDi\n")
+      == failed(3, "the draw is damaged: page 0 is cut short")
+  })
+}
+
 test "a folder whose first commit never happened has no draw" with scenarios {
   with_machine(() => {
     write_file("cup/pages", "")

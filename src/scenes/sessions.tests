@@ -1,7 +1,8 @@
 // Sessions, first those that are piped in and then those at a terminal.
 import server/scenarios { becomes_true, run_command, start_command }
+import ../main { with_machine }
 import ./helpers {
-  entrants, failed, printed, run_session_of, stored_pages, unsealed_file, with_draw,
+  entrants, failed, printed, run_session_of, stopped, stored_pages, unsealed_file, with_draw,
 }
 
 test "undoing a withdrawal keeps the edits before its savepoint" with scenarios {
@@ -47,6 +48,57 @@ test "undoing a withdrawal keeps the edits before its savepoint" with scenarios 
     expect run_command("plate new", input: entrants).exit_code == 0
     expect run_command("plate result Bo Cy 6-4 6-3").exit_code == 0
     expect unsealed_file("plate") == unsealed_file("cup")
+  })
+}
+
+test "of several sessions, only what was committed counts for later commands" with scenarios {
+  with_machine(() => {
+    expect run_command("cup new", input: "Ann\nBo\nCy\nDi\n") == printed("made a draw of 4 lines")
+    expect run_session_of("""
+      result Ann Bo 6-4 6-3
+      savepoint injury
+      withdraw Ann
+      savepoint upset
+      result Di Cy 7-5 7-5
+      status
+      release upset
+      rollback to injury
+      rollback to injury
+      commit
+      rename Cy Cyd
+      rollback
+      quit
+      withdraw Di
+      """)
+      == printed("""
+        Ann beat Bo 6-4 6-3
+        Ann is in the final
+        set savepoint injury
+        Ann (withdrawn) v ?
+        set savepoint upset
+        Di beat Cy 7-5 7-5
+        Di has a walkover against Ann (withdrawn)
+        Di is the champion
+        savepoints: injury > upset
+        there are edits to commit
+        released savepoint upset
+        back at savepoint injury: restored pages 1, 2
+        back at savepoint injury: no page to restore
+        committed
+        Cy is now Cyd
+        back at the last commit: restored pages 1, 2
+        """)
+
+    expect run_session_of("withdraw Di\n") == stopped(
+      "Cy has a walkover against Di (withdrawn)\nCy is in the final",
+      "the session ended without a commit, so its last edits were dropped",
+    )
+
+    expect run_command("cup new", input: "Ed\nFlo\n") == failed(1, "there's a draw there already")
+    expect run_command("cup result Ann Cy 6-0 6-0")
+      == failed(1, "they have no match to play: Ann is in the final, and Cy is in the semifinals")
+    expect run_command("cup rename Cy di") == failed(1, "di is in the draw already")
+    expect run_command("nowhere show") == failed(2, "there's no draw in that folder")
   })
 }
 
