@@ -39,7 +39,8 @@ pub fn LookalikeIndex.find(self, plain: Str) -> List<Player> {
   @players.get(plain) else []
 }
 
-pub fn LookalikeIndex.add(edit self, key: Str, player: Player) {
+// This is inline, since a load calls it for every name, and it has nothing to do for most.
+pub inline fn LookalikeIndex.add(edit self, key: Str, player: Player) {
   proved require every plain: Text { not @has(plain, player) }
   claim every plain: Text {
     every other: Player {

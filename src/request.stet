@@ -2,12 +2,12 @@
 import ./words
 
 pub type Edit =
-  | result(winner: Text, loser: Text, score: Text)
-  | withdraw(player: Text)
-  | correct(winner: Text, loser: Text, score: Text)
-  | erase(player: Text, opponent: Text)
-  | reinstate(player: Text)
-  | rename(player: Text, name: Text)
+  | result(winner: Str, loser: Str, score: Str)
+  | withdraw(player: Str)
+  | correct(winner: Str, loser: Str, score: Str)
+  | erase(player: Str, opponent: Str)
+  | reinstate(player: Str)
+  | rename(player: Str, name: Str)
 
 // Why a line isn't a command.
 pub table Mistake | reason: Str {
@@ -18,9 +18,9 @@ pub table Mistake | reason: Str {
 
 pub type Request =
   | change(Edit)
-  | savepoint(name: Text)
-  | rollback_to(name: Text)
-  | release(name: Text)
+  | savepoint(name: Str)
+  | rollback_to(name: Str)
+  | release(name: Str)
   | rollback
   | commit
   | show
@@ -28,20 +28,31 @@ pub type Request =
   | help
   | quit
   | nothing
-  | invalid(mistake: Mistake, first_word: Text?)
+  | invalid(mistake: Mistake, first_word: Str?)
 
 // This counts a rollback that was mistyped after its first word.
 pub fn Request.is_rollback(self) -> Bool {
   self is :rollback | :rollback_to(_) | :invalid(_, some("rollback"))
 }
 
-pub fn Request.parse(line: [u8]) -> Request {
-  claim (result is :commit)
-    == (line.utf8() is some(typed) and words.split(typed) is some(["commit"]))
+// A line's words, which its Request borrows. If it can't be split, this has just the first word.
+pub type Line { words: List<Text>, mistake: Mistake? = none }
 
-  text = line.utf8() else return invalid(line, :not_utf8)
-  command = words.split(text) else return invalid(line, :open_quote)
-  match take command {
+pub fn Line.split(typed: [u8]) -> Line {
+  claim (result.request() is :commit)
+    == (typed.utf8() is some(decoded) and words.split(decoded) is some(["commit"]))
+
+  text = typed.utf8() else return unreadable(typed, :not_utf8)
+  Line { words: words.split(text) else return unreadable(typed, :open_quote) }
+}
+
+fn unreadable(typed: [u8], mistake: Mistake) -> Line {
+  Line { words: if words.first(typed.utf8_lossy()) is some(word) { [word] } else { [] }, mistake }
+}
+
+pub fn Line.request(self) -> Request {
+  if @mistake is some(mistake) { return :invalid(mistake, @words.first()) }
+  match @words {
     ["result", winner, loser, score] => :change(:result(winner, loser, score))
     ["withdraw", player] => :change(:withdraw(player))
     ["correct", winner, loser, score] => :change(:correct(winner, loser, score))
@@ -58,10 +69,6 @@ pub fn Request.parse(line: [u8]) -> Request {
     ["help"] => :help
     ["quit"] => :quit
     [] => :nothing
-    else => invalid(line, :wrong_words)
+    [first_word, ..] => :invalid(:wrong_words, first_word)
   }
-}
-
-fn invalid(line: [u8], mistake: Mistake) -> Request {
-  :invalid(mistake, words.first(line.utf8_lossy()))
 }

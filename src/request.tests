@@ -15,5 +15,5 @@ test "a line is a rollback if that's its first word, whether or not the rest can
   pieces: List<Piece>,
 ) {
   line = concat([each("", "rollback", " 'rollback' to "), pieces.flat_map(piece => piece.bytes)])
-  expect Request.parse(line).is_rollback() == (words.first(line.utf8_lossy()) == "rollback")
+  expect Line.split(line).request().is_rollback() == (words.first(line.utf8_lossy()) == "rollback")
 }

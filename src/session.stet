@@ -1,7 +1,7 @@
 // The commands of a session. A session is always in a transaction, and a commit starts the next.
 import ./draw { Draw, Refused }
 import ./pages { Pages, lists_changes, same_marks }
-import ./request { Edit, Request }
+import ./request { Edit, Line, Request }
 import ./seal { same_contents }
 import ./store { Store }
 import ./wording { Report }
@@ -35,8 +35,8 @@ pub fn Session.open(folder: Path) -> Session { Session { draw: Draw.open(folder)
 
 // Lines that were pasted at a terminal run before anyone has read the answers. So after a rollback
 // is refused, the next commit is too.
-pub fn Session.answer(edit self, line: [u8]) -> Reply {
-  spec asked = Request.parse(line)
+pub fn Session.answer(edit self, typed: [u8]) -> Reply {
+  spec asked = Line.split(typed).request()
   claim before Store.commit(_) { not old @is_in_doubt }
   claim if old @is_in_doubt and asked is :commit {
     fails Refused(_) and identical(@draw, old @draw) and not @is_in_doubt
@@ -48,7 +48,8 @@ pub fn Session.answer(edit self, line: [u8]) -> Reply {
   claim if succeeds or fails Refused(_) { Store.commit never failed }
   claim if succeeds { last carry_out returned reply and reply == result }
 
-  request = Request.parse(line)
+  line = Line.split(typed)
+  request = line.request()
   reply = {
     if @is_in_doubt and request is :commit {
       fail Refused { reason: "a rollback was refused: check with show, then commit again" }

@@ -233,7 +233,9 @@ fn expect_shows(shown: Str, facts: Facts, lines: [Text]) {
       + "champion: {fixtures[fixtures.size - 1].winner}"
 }
 
-fn run_line(edit draw: Draw, line: Str) -> Reply { carry_out(edit draw, Request.parse(line)) }
+fn run_line(edit draw: Draw, line: Str) -> Reply {
+  carry_out(edit draw, Line.split(line).request())
+}
 
 fn expect_session_shows(edit draw: Draw, model: Model) {
   :say(shown) = run_line(edit draw, "show") else panic("show prints the draw")
