@@ -5,14 +5,14 @@ import ./bracket {
   is_result, is_sound, is_waiting, is_withdrawal, player_at, withdrawn_at,
 }
 import ./pages { Page, same_marks }
+import ./player_list
 import ./renames { Renames }
 import ./roster { Roster, is_free, is_replacement }
 import ./seal { same_contents }
 import ./sheet { LineCount, Player, has_names, is_renaming, keeps_names }
+import ./spelling
 import ./store { Store, starts_from_file }
 import ./wording { Report }
-import ./spelling
-import ./player_list
 
 // The referee asked for something that can't be done, and nothing has changed.
 pub data Refused { reason: Text }

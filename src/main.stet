@@ -4,11 +4,11 @@ import io
 import system
 import ./draw { Draw, NoDraw, Refused }
 import ./page_file { Damaged }
+import ./player_list
 import ./roster { InvalidRoster }
 import ./session { Session }
 import ./store { Busy, Replaced, Store }
 import ./wording { Report }
-import ./player_list
 
 // Only the store changes files, and it isn't used again after a commit has failed.
 claim never uses files except [

@@ -3,9 +3,9 @@ import ./draw { Draw, Refused }
 import ./pages { Pages, lists_changes, same_marks }
 import ./request { Edit, Line, Request }
 import ./seal { same_contents }
+import ./spelling
 import ./store { Store }
 import ./wording { Report }
-import ./spelling
 
 const help = """
   result WINNER LOSER [SCORE]   enter a result
